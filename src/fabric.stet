@@ -1,0 +1,80 @@
+// Draws a cloth as knitting.
+import extra/tui { Frame, Style }
+import ./cloth { Cloth, Spot }
+import ./color { Color }
+import ./palette { dye, night, shadow, white }
+
+// How many of the screen's columns and rows a stitch takes.
+pub table Gauge | columns: Int | rows: Int {
+  chunky        | 3            | 2
+  fine          | 2            | 1
+}
+
+// Where a cloth is on the screen: its first column, and the last row of its hem.
+pub data Placement { left: Int, bottom: Int, gauge: Gauge }
+
+// Returns the column and row of a spot's top left corner.
+pub fn Placement.corner(self, spot: Spot) -> (Int, Int) {
+  (@left + spot.column * @gauge.columns, @bottom + 1 - (spot.row + 1) * @gauge.rows)
+}
+
+pub fn Placement.put(self, edit frame: Frame, spot: Spot, lines: [Str], style: Style) {
+  (column, row) = @corner(spot)
+  for below, line in lines { frame.put(column, row + below, line, style) }
+}
+
+// Wool and silk differ in texture too, for a terminal that has no colors.
+table texture(gauge: Gauge, is_woolly: Bool) -> List<Str> {
+  :chunky | true  => ["▓▓▓", "▒▓▒"]
+  :chunky | false => [`\ /`, " v "]
+  :fine   | true  => ["▓▓"]
+  :fine   | false => [`\/`]
+}
+
+pub fn draw_stitch(edit frame: Frame, placement: Placement, spot: Spot, color: Color) {
+  hue = dye(color)
+  style = if color.is_woolly {
+    hue.on(hue.toward(night, 45))
+  } else {
+    hue.toward(white, 14).on(hue)
+  }
+
+  placement.put(edit frame, spot, texture(placement.gauge, color.is_woolly), style)
+}
+
+pub fn draw_cloth(edit frame: Frame, placement: Placement, cloth: Cloth) {
+  for index, stitch in cloth.stitches {
+    if stitch is some(color) {
+      draw_stitch(edit frame, placement, cloth.spot_of(index), color)
+    }
+  }
+}
+
+// The left sleeve, from the shoulder down.
+table sleeve(gauge: Gauge) -> List<Str> {
+  :chunky => ["   ▄█", " ▄███", "▄████"] + List.filled(2, "█████"[..]) + List.filled(9, "████ "[..]) + ["▐║║▌ "]
+  :fine   => ["  ▄█", "▄███", "████", "███ ", "███ ", "███ ", "███ ", "║║║ "]
+}
+
+fn mirrored(line: Str) -> Text {
+  var reflection = ""
+  for char in line.char_list().reversed() {
+    reflection.push_char(match char {
+      '▐' => '▌'
+      '▌' => '▐'
+      else => char
+    })
+  }
+
+  reflection
+}
+
+// The sleeves have no stitches, and are only there to make a rectangle look like a sweater.
+pub fn draw_sleeves(edit frame: Frame, placement: Placement, cloth: Cloth) {
+  (right, top) = placement.corner(Spot { column: cloth.width, row: cloth.height() - 1 })
+  style = shadow.toward(white, 8).on(night)
+  for below, line in sleeve(placement.gauge) {
+    frame.put(placement.left - line.char_count(), top + below, line, style)
+    frame.put(right, top + below, mirrored(line), style)
+  }
+}

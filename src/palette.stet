@@ -1,0 +1,46 @@
+// The colors on the screen.
+import extra/tui { Style }
+import ./color { Color }
+
+pub data Rgb { red: u8, green: u8, blue: u8 }
+type Percent = Int where 0 <= it <= 100
+
+fn rgb(red: u8, green: u8, blue: u8) -> Rgb { Rgb { red, green, blue } }
+
+pub const night = rgb(18, 16, 22)
+pub const shadow = rgb(34, 31, 40)
+pub const muted = rgb(150, 144, 160)
+pub const white = rgb(250, 248, 240)
+
+// Wool is pale and silk is dark, so that footing can be told without telling hues apart.
+pub table dye(color: Color) -> Rgb {
+  :cream => rgb(240, 226, 192)
+  :gold  => rgb(244, 190, 72)
+  :rose  => rgb(248, 150, 164)
+  :navy  => rgb(34, 50, 104)
+  :teal  => rgb(16, 88, 100)
+  :plum  => rgb(84, 44, 104)
+  :moss  => rgb(44, 84, 48)
+  :wine  => rgb(112, 32, 48)
+}
+
+pub fn Rgb.toward(self, other: Rgb, percent: Percent) -> Rgb {
+  rgb(
+    mix(@red, other.red, percent),
+    mix(@green, other.green, percent),
+    mix(@blue, other.blue, percent),
+  )
+}
+
+fn mix(from: Int, to: Int, percent: Percent) -> u8 { u8(from + (to - from) * percent / 100) }
+
+// Returns the style for this color of ink on a background.
+pub fn Rgb.on(self, background: Rgb, bold: Bool = false) -> Style {
+  Style {
+    color: :rgb(@red, @green, @blue),
+    background: :rgb(background.red, background.green, background.blue),
+    bold,
+  }
+}
+
+expect night.toward(white, 0) == night and night.toward(white, 100) == white

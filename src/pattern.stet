@@ -1,0 +1,30 @@
+// The hand-me-downs, in the order that they're played.
+
+// Every chart has this size, which is what fits on the screen beside the baby's sweater.
+pub const chart_width = 15
+pub const chart_height = 9
+
+pub table Pattern | title: Str {
+  stripes         | "Grandpa's Stripes"
+}
+
+// The letters are those of Color, so the capitals are woolly.
+pub fn Pattern.chart(self) -> [Str; chart_height] {
+  match self {
+    :stripes => [
+      "CCCCCCCCCCCCCCC",
+      "GnnnnnGnGnnnnnG",
+      "ttRRRtttttRRRtt",
+      "nnnnnnnnnnnnnnn",
+      "GGttttGGGttttGG",
+      "nnnnnnnnnnnnnnn",
+      "ttRRRtttttRRRtt",
+      "nnnnnnnnnnnnnnn",
+      "CCCCCCCCCCCCCCC",
+    ]
+  }
+}
+
+test "every chart is a rectangle" {
+  expect each(Pattern.all).chart().all(line => line.size == chart_width)
+}

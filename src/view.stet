@@ -1,0 +1,42 @@
+// What the screen shows, and what each key does.
+import extra/term_ui as ui
+import extra/tui { Frame }
+import ./cloth { Cloth, unravel_chart }
+import ./fabric { Placement, draw_cloth, draw_sleeves }
+import ./palette { muted, night, white }
+import ./pattern { Pattern, chart_width }
+
+// The game is drawn on a stage of this size, in the middle of the terminal.
+const stage_columns = 80
+const stage_rows = 24
+
+const old_placement = Placement { left: 5, bottom: 20, gauge: :chunky }
+
+// This runs again after every key or timer, so the state changes only inside a handler.
+pub fn show(edit pattern: Pattern) {
+  if ui.is_pressed(:char('q')) { ui.quit() }
+  ui.canvas((edit frame) => draw(edit frame, pattern))
+}
+
+fn draw(edit frame: Frame, pattern: Pattern) {
+  darken(edit frame)
+  var stage = Frame.new((stage_columns, stage_rows))
+  darken(edit stage)
+  stage.put(1, 0, pattern.title, white.on(night, bold: true))
+  stitches = unravel_chart(pattern.chart()).map(color => some(color))
+  sweater = Cloth { stitches, width: chart_width, starts_at: :collar }
+  draw_sleeves(edit stage, old_placement, sweater)
+  draw_cloth(edit stage, old_placement, sweater)
+  stage.put(1, stage_rows - 1, "q quit", muted.on(night))
+  frame.put_frame(
+    max(frame.columns - stage_columns, 0) / 2,
+    max(frame.rows - stage_rows, 0) / 2,
+    stage,
+  )
+}
+
+// The colors of the yarn need a dark background, whatever the terminal's is.
+fn darken(edit frame: Frame) {
+  blank = " ".repeat(frame.columns)
+  for row in 0..frame.rows { frame.put(0, row, blank, muted.on(night)) }
+}
