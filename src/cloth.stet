@@ -67,3 +67,33 @@ pub fn unravel_chart(chart: [Str]) -> List<Color> {
 
   colors
 }
+
+// Every stitch has a spot of its own, and every spot has at most one stitch.
+pub proof fn each_stitch_has_one_spot(cloth: Cloth, index: Size, spot: Spot) {
+  require index < cloth.stitches.size
+  claim (cloth.index_at(spot) == index) == (cloth.spot_of(index) == spot)
+}
+
+// The yarn begins at the right of its first row, and sets off to the left.
+pub proof fn yarn_begins_in_a_corner(cloth: Cloth) {
+  require cloth.stitches.size > 0
+
+  spec first = cloth.spot_of(0)
+  claim first.column == cloth.width - 1 and cloth.direction(first.row) == -1
+  claim first.row == if cloth.starts_at == :hem { 0 } else { cloth.height() - 1 }
+}
+
+// The yarn runs along a row as far as the side, steps to the next row there, and turns around.
+pub proof fn yarn_goes_back_and_forth(cloth: Cloth, index: Size) {
+  require index + 1 < cloth.stitches.size
+
+  spec here = cloth.spot_of(index)
+  spec next = cloth.spot_of(index + 1)
+  spec direction = cloth.direction(here.row)
+  claim if 0 <= here.column + direction < cloth.width {
+    next == here.moved(direction, 0)
+  } else {
+    next == here.moved(0, if cloth.starts_at == :hem { 1 } else { -1 })
+      and cloth.direction(next.row) == -direction
+  }
+}

@@ -1,11 +1,12 @@
 // The hand-me-downs, in the order that they're played.
+import ./cloth { Width }
 
 // Every chart has this size, which is what fits on the screen beside the baby's sweater.
 pub const chart_width = 15
 pub const chart_height = 9
 
-pub table Pattern | title: Str {
-  stripes         | "Grandpa's Stripes"
+pub table Pattern | title: Str          | new_width: Width {
+  stripes         | "Grandpa's Stripes" | 8
 }
 
 // The letters are those of Color, so the capitals are woolly.
