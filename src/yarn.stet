@@ -5,6 +5,8 @@ import ./color { Color }
 
 pub data Stitch { color: Color, is_eaten: Bool = false }
 
+pub spec fn Stitch.eaten(self) -> Stitch { Stitch { color: @color, is_eaten: true } }
+
 // `stitches` is in unraveling order, and the first `pulled` of them have left the old sweater.
 pub type Yarn { pub readonly stitches: List<Stitch>, pub readonly pulled: Size = 0 }
   claim @pulled <= @stitches.size
@@ -83,15 +85,7 @@ pub fn Yarn.pull(edit self) {
 pub fn Yarn.bite(edit self, index: Size) {
   require @has(index)
   claim @pulled == old @pulled and @bites() == (old self).bites() + 1
-  claim @stitches.size == (old @stitches).size
-  claim every i in 0..@stitches.size {
-    @stitches[i]
-      == if i == index {
-        Stitch { ..(old @stitches)[i], is_eaten: true }
-      } else {
-        (old @stitches)[i]
-      }
-  }
+  claim @stitches == (old @stitches).with_item_at(index, (old @stitches)[index].eaten())
 
   // The new sweater closes up over that one stitch, which hadn't been knitted yet.
   spec place = (old self).new_index(index)
