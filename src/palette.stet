@@ -11,6 +11,8 @@ pub const night = rgb(18, 16, 22)
 pub const shadow = rgb(34, 31, 40)
 pub const muted = rgb(150, 144, 160)
 pub const white = rgb(250, 248, 240)
+pub const alarm = rgb(255, 84, 72)
+pub const grub_green = rgb(150, 240, 90)
 
 // Wool is pale and silk is dark, so that footing can be told without telling hues apart.
 pub table dye(color: Color) -> Rgb {

@@ -1,37 +1,49 @@
 // What the screen shows, and what each key does.
 import extra/term_ui as ui
-import extra/tui { Frame }
-import ./cloth { Cloth, Width, unravel_chart }
-import ./fabric { Placement, draw_cloth, draw_sleeves }
-import ./palette { muted, night, white }
-import ./pattern { Pattern, chart_width }
-import ./yarn { Yarn }
+import extra/tui { Frame, Key }
+import ./game { Action, Game, tick_time }
+import ./palette { grub_green, muted, night, white }
+import ./scene { draw_game }
 
 // The game is drawn on a stage of this size, in the middle of the terminal.
 const stage_columns = 80
 const stage_rows = 24
 
-const old_placement = Placement { left: 5, bottom: 20, gauge: :chunky }
+const key_help = "←→ crawl   ↑ jump   ↓ drop   Space nibble   q quit"
 
-fn new_placement(width: Width) -> Placement {
-  Placement { left: 67 - width, bottom: 20, gauge: :fine }
-}
+const actions: List<(Key, Action)> = [
+  (:left, :step(:left)),
+  (:char('a'), :step(:left)),
+  (:right, :step(:right)),
+  (:char('d'), :step(:right)),
+  (:up, :jump),
+  (:char('w'), :jump),
+  (:down, :drop),
+  (:char('s'), :drop),
+  (:char(' '), :nibble),
+]
 
 // This runs again after every key or timer, so the state changes only inside a handler.
-pub fn show(edit pattern: Pattern) {
+pub fn show(edit game: Game) {
+  for (key, action) in actions {
+    if ui.is_pressed(key) { game.act(action) }
+  }
+
   if ui.is_pressed(:char('q')) { ui.quit() }
-  ui.canvas((edit frame) => draw(edit frame, pattern))
+  if ui.every("tick", tick_time) { game.tick() }
+  ui.canvas((edit frame) => draw(edit frame, game))
 }
 
-fn draw(edit frame: Frame, pattern: Pattern) {
+fn draw(edit frame: Frame, game: Game) {
   darken(edit frame)
   var stage = Frame.new((stage_columns, stage_rows))
   darken(edit stage)
-  stage.put(1, 0, pattern.title, white.on(night, bold: true))
-  yarn = Yarn.new(unravel_chart(pattern.chart()))
-  draw_sweater(edit stage, old_placement, yarn.old_sweater(chart_width))
-  draw_sweater(edit stage, new_placement(pattern.new_width), yarn.new_sweater(pattern.new_width))
-  stage.put(1, stage_rows - 1, "q quit", muted.on(night))
+  bites_left = game.rules.appetite - game.yarn.bites()
+  stage.put(34, 0, "Bites", muted.on(night))
+  stage.put(40, 0, "●".repeat(bites_left) + "○".repeat(game.yarn.bites()), grub_green.on(night))
+  draw_game(edit stage, game)
+  stage.put(1, stage_rows - 2, advice(game), white.on(night))
+  stage.put(1, stage_rows - 1, key_help, muted.on(night))
   frame.put_frame(
     max(frame.columns - stage_columns, 0) / 2,
     max(frame.rows - stage_rows, 0) / 2,
@@ -39,9 +51,13 @@ fn draw(edit frame: Frame, pattern: Pattern) {
   )
 }
 
-fn draw_sweater(edit stage: Frame, placement: Placement, sweater: Cloth) {
-  draw_sleeves(edit stage, placement, sweater)
-  draw_cloth(edit stage, placement, sweater)
+fn advice(game: Game) -> Str {
+  match game.phase {
+    :waiting => "Take your time. The unraveling starts when you move."
+    :fleeing(_) => "Keep ahead of the unraveling."
+    :lost(:unraveled) => "The stitch was pulled out from under you."
+    :lost(:fell) => "You fell off the sweater."
+  }
 }
 
 // The colors of the yarn need a dark background, whatever the terminal's is.
