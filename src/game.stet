@@ -5,17 +5,37 @@ import ./grub { Grub, Side, has_right_footing }
 import ./yarn { Yarn }
 
 pub const tick_time = 50ms
+pub const swing_ticks = 36
 
 // `appetite` is how many stitches the grub can eat.
 pub data Rules { old_width: Width, new_width: Width, appetite: Size, ticks_per_stitch: Size }
 
-pub type Action = step(Side) | jump | drop | nibble
+pub type Action = step(Side) | jump | drop | nibble | ride
 
 // `unraveled` means that the stitch under the grub was pulled out.
 pub type Loss = unraveled | fell
 
-// Nothing moves until the first action. While the grub flees, `ticks` counts up to the next pull.
-pub type Phase = waiting | fleeing(ticks: Size) | lost(Loss)
+pub type Phase =
+  | waiting                // Nothing moves until the first action.
+  | fleeing(ticks: Size)   // `ticks` counts up to the next pull.
+  | holding_on             // The grub has the yarn's end, and the rest is pulled quickly.
+  | swinging(ticks: Size)  // `ticks` counts up to the landing.
+  | climbing
+  | won
+  | lost(Loss)
+
+// The only way to win is to flee, ride and climb, in that order.
+spec fn may_follow(before: Phase, after: Phase) -> Bool {
+  match after {
+    :waiting => before is :waiting
+    :fleeing(_) => before is :waiting | :fleeing(_)
+    :holding_on => before is :waiting | :fleeing(_) | :holding_on
+    :swinging(_) => before is :holding_on | :swinging(_)
+    :climbing => before is :swinging(_) | :climbing
+    :won => before is :climbing | :won
+    :lost(_) => before is :fleeing(_) | :climbing | :lost(_)
+  }
+}
 
 pub type Game {
   pub readonly rules: Rules,
@@ -27,6 +47,11 @@ pub type Game {
   claim if @phase is :waiting | :fleeing(_) {
     has_right_footing(@grub, @yarn.old_sweater(@rules.old_width))
   }
+  claim if @phase is :swinging(_) | :climbing | :won { @yarn.is_unraveled() }
+  claim if @phase is :climbing | :won {
+    has_right_footing(@grub, @yarn.new_sweater(@rules.new_width))
+  }
+  claim if @phase is :won { is_on_collar(@grub, @yarn.new_sweater(@rules.new_width)) }
 
 // `colors` is in unraveling order. The grub starts at the end of the collar that goes last.
 pub fn Game.new(colors: [Color], rules: Rules) -> Game {
@@ -52,8 +77,14 @@ pub fn Game.mouthful(self) -> Size? {
   if @yarn.has(index) { index } else { none }
 }
 
+// Returns whether the grub is standing on the old sweater's last stitch.
+pub fn Game.can_ride(self) -> Bool {
+  @phase is :waiting | :fleeing(_) and @is_standing_on(@yarn.stitches.size - 1)
+}
+
 pub fn Game.act(edit self, action: Action) {
-  claim @rules == old @rules
+  claim @rules == old @rules and may_follow(old @phase, @phase)
+  claim if @phase is :holding_on { old @phase is :holding_on or (old self).can_ride() }
 
   // A nibble eats exactly the mouthful, and no other action touches the yarn.
   claim if action is :nibble and (old self).mouthful() is some(index) {
@@ -63,42 +94,81 @@ pub fn Game.act(edit self, action: Action) {
   }
 
   if @phase is :waiting { @phase = :fleeing(0) }
-  if @phase is not :fleeing(_) { return }
+  if @phase is not (:fleeing(_) | :climbing) { return }
+  sweater = if @phase is :climbing { @new_sweater() } else { @old_sweater() }
   match action {
-    :step(side) => @grub.step(side, @yarn.old_sweater(@rules.old_width))
-    :jump => @grub.jump(@yarn.old_sweater(@rules.old_width))
-    :drop => @grub.drop(@yarn.old_sweater(@rules.old_width))
+    :step(side) => @grub.step(side, sweater)
+    :jump => @grub.jump(sweater)
+    :drop => @grub.drop(sweater)
+    :ride => if @can_ride() { @phase = :holding_on }
     :nibble => if @mouthful() is some(index) {
       @yarn.bite(index)
       @grub.settle(@yarn.old_sweater(@rules.old_width))
     }
   }
+
+  if @phase is :climbing and is_on_collar(@grub, sweater) { @phase = :won }
 }
 
 pub fn Game.tick(edit self) {
+  claim @rules == old @rules and may_follow(old @phase, @phase)
+  claim if @phase is :holding_on { old @phase is :holding_on or (old self).can_ride() }
+
+  // The climb starts from the very bottom.
+  claim if @phase is :climbing and old @phase is not :climbing { @grub.underfoot().row == 0 }
+
   // Time never changes what the new sweater will be.
-  claim @rules == old @rules and @yarn.stitches == old @yarn.stitches
+  claim @yarn.stitches == old @yarn.stitches
 
   match @phase {
-    :waiting | :lost(_) => {}
-    :fleeing(ticks) => {
-      is_due = ticks + 1 >= @rules.ticks_per_stitch
-      @phase = :fleeing(if is_due { 0 } else { ticks + 1 })
-      if is_due and not @yarn.is_unraveled() {
-        is_caught = @is_standing_on(@yarn.pulled)
-        @yarn.pull()
-        if is_caught {
-          @phase = :lost(:unraveled)
-          return
-        }
-      }
-
-      @grub.tick(@yarn.old_sweater(@rules.old_width))
-      if @grub.has_fallen_off() { @phase = :lost(:fell) }
+    :waiting | :won | :lost(_) => {}
+    :fleeing(ticks) => @flee(ticks + 1)
+    :holding_on => if @yarn.is_unraveled() { @phase = :swinging(0) } else { @yarn.pull() }
+    :swinging(ticks) if ticks < swing_ticks => @phase = :swinging(ticks + 1)
+    :swinging(_) => {
+      sweater = @new_sweater()
+      @grub = Grub.above(landing(sweater), sweater)
+      @phase = :climbing
     }
+    :climbing => {
+      sweater = @new_sweater()
+      @grub.tick(sweater)
+      if @grub.has_fallen_off() { @phase = :lost(:fell) }
+      if is_on_collar(@grub, sweater) { @phase = :won }
+    }
+  }
+}
+
+// Pulls the next stitch if it's due, and moves the grub on by a tick.
+fn Game.flee(edit self, ticks: Size) {
+  require @phase is :fleeing(_)
+
+  is_due = ticks >= @rules.ticks_per_stitch and not @yarn.is_unraveled()
+  if is_due and @is_standing_on(@yarn.pulled) {
+    // The last stitch takes the grub along for the ride.
+    @phase = if @can_ride() { :holding_on } else { :lost(:unraveled) }
+    @yarn.pull()
+    return
+  }
+
+  if is_due { @yarn.pull() }
+  @grub.tick(@yarn.old_sweater(@rules.old_width))
+  @phase = if @grub.has_fallen_off() {
+    :lost(:fell)
+  } else {
+    :fleeing(if is_due { 0 } else { ticks })
   }
 }
 
 fn Game.is_standing_on(self, index: Int) -> Bool {
   @grub.is_standing() and @old_sweater().index_at(@grub.underfoot()) == index
+}
+
+// The ride ends on the new sweater's first stitch.
+pub fn landing(sweater: Cloth) -> Spot { Spot { column: sweater.width - 1, row: 0 } }
+
+fn is_on_collar(grub: Grub, sweater: Cloth) -> Bool {
+  claim result == (grub.motion is :standing and grub.spot.row == sweater.height())
+
+  grub.is_standing() and grub.underfoot().row == sweater.height() - 1
 }

@@ -7,7 +7,8 @@ fn game_of(chart: [Str], new_width: Width = 2) -> Game {
   Game.new(unravel_chart(chart), rules)
 }
 
-// In `moves`, ^ jumps, v drops, < and > step, x nibbles, a dot is a tick and _ is ten ticks.
+// In `moves`, ^ jumps, v drops, < and > step, x nibbles, ! rides, a dot is a tick and _ is ten
+// ticks.
 fn Game.after(self, moves: Str) -> Game {
   var game = self
   for move in moves.chars {
@@ -17,6 +18,7 @@ fn Game.after(self, moves: Str) -> Game {
       '<' => game.act(:step(:left))
       '>' => game.act(:step(:right))
       'x' => game.act(:nibble)
+      '!' => game.act(:ride)
       '_' => for _ in 0..10 { game.tick() }
       else => game.tick()
     }
@@ -70,4 +72,47 @@ test "a full grub eats no more" {
 test "nothing changes once the game is lost" {
   game = game_of(sample).after("<____")
   expect game.after("vx>^__") == game
+}
+
+test "the ride starts only from the last stitch" {
+  expect game_of(sample).after("!").phase is :fleeing(_)
+  expect game_of(sample).after("v_>!").phase is :fleeing(_)
+  expect game_of(sample).after("v_^!").phase is :fleeing(_)
+  expect game_of(sample).after("v_!").phase == :holding_on
+}
+
+test "a grub that waits on the last stitch is carried off with it" {
+  game = game_of(sample).after("v" + "_".repeat(12))
+  expect game.phase == :holding_on and game.yarn.is_unraveled()
+}
+
+test "a grub that jumps as the last stitch goes misses the ride" {
+  expect game_of(sample).after("v" + "_".repeat(11) + ".....^___").phase == :lost(:fell)
+}
+
+test "the ride lands on the hem of the sweater that was previewed, whatever is pressed" {
+  before = game_of(sample).after("v_>x<")
+  game = before.after("!x^>_xv<___x^_")
+  expect game.phase == :climbing and game.grub.underfoot() == Spot { column: 1, row: 0 }
+  expect game.new_sweater() == before.new_sweater() and game.yarn.knitted() == 11
+}
+
+test "the new sweater can't be nibbled" {
+  expect game_of(sample).after("v_!______x^.x_x").yarn.bites() == 0
+}
+
+test "a gap that's too tall is closed by a bite, and the top row wins" {
+  climb = "!______^__^__^__<^__"
+  stuck = game_of(sample).after("v_" + climb)
+  expect stuck.phase == :climbing and stuck.grub.underfoot().row == 1
+  expect game_of(sample).after("v_x" + climb).phase == :won
+}
+
+test "falling off the new sweater loses" {
+  expect game_of(["CnC", "GGG", "GGG"], 3).after("vv!______<__").phase == :lost(:fell)
+}
+
+test "a win is final" {
+  game = game_of(["CC"]).after("!_____.")
+  expect game.phase == :won and game.after("v>^__") == game
 }

@@ -9,7 +9,7 @@ import ./scene { draw_game }
 const stage_columns = 80
 const stage_rows = 24
 
-const key_help = "←→ crawl   ↑ jump   ↓ drop   Space nibble   q quit"
+const key_help = "←→ crawl   ↑ jump   ↓ drop   Space nibble   Enter ride   q quit"
 
 const actions: List<(Key, Action)> = [
   (:left, :step(:left)),
@@ -21,6 +21,7 @@ const actions: List<(Key, Action)> = [
   (:down, :drop),
   (:char('s'), :drop),
   (:char(' '), :nibble),
+  (:enter, :ride),
 ]
 
 // This runs again after every key or timer, so the state changes only inside a handler.
@@ -55,6 +56,9 @@ fn advice(game: Game) -> Str {
   match game.phase {
     :waiting => "Take your time. The unraveling starts when you move."
     :fleeing(_) => "Keep ahead of the unraveling."
+    :holding_on | :swinging(_) => "Hold on!"
+    :climbing => "Climb to the collar."
+    :won => "You made it."
     :lost(:unraveled) => "The stitch was pulled out from under you."
     :lost(:fell) => "You fell off the sweater."
   }
