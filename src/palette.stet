@@ -1,5 +1,5 @@
 // The colors on the screen.
-import extra/tui { Style }
+import extra/tui { Frame, Style }
 import ./color { Color }
 
 pub data Rgb { red: u8, green: u8, blue: u8 }
@@ -43,6 +43,14 @@ pub fn Rgb.on(self, background: Rgb, bold: Bool = false) -> Style {
     background: :rgb(background.red, background.green, background.blue),
     bold,
   }
+}
+
+// The colors of the yarn need a dark background, whatever the terminal's is.
+pub fn dark_frame(columns: Size, rows: Size) -> Frame {
+  var frame = Frame.new((columns, rows))
+  blank = " ".repeat(columns)
+  for row in 0..rows { frame.put(0, row, blank, muted.on(night)) }
+  frame
 }
 
 expect night.toward(white, 0) == night and night.toward(white, 100) == white

@@ -1,11 +1,12 @@
 // Draws a game: the old sweater on the left, the new one on the right, and the yarn between them.
 import extra/tui { Frame }
+import ./camera { Camera }
 import ./cloth { Cloth, Width }
 import ./color { Color }
-import ./fabric { Placement, draw_sleeves, draw_stitch }
-import ./game { Game }
+import ./fabric { Gauge, Placement, draw_sleeves, draw_stitch }
+import ./game { Game, landing, swing_ticks }
 import ./grub { Grub, Side }
-import ./palette { alarm, dye, grub_green, night, white }
+import ./palette { alarm, dark_frame, dye, grub_green, muted, night, white }
 
 // Both hems are on this row of the screen.
 const hem_row = 20
@@ -22,11 +23,84 @@ fn new_placement(width: Width) -> Placement {
   Placement { left: 68 - width, bottom: hem_row, gauge: :fine }
 }
 
-pub fn draw_game(edit frame: Frame, game: Game) {
-  draw_old_sweater(edit frame, game)
+pub fn draw_game(edit frame: Frame, game: Game, camera: Camera) {
   draw_preview(edit frame, game)
+  match game.phase {
+    :waiting | :fleeing(_) | :holding_on => draw_flight(edit frame, game)
+    :swinging(ticks) => draw_swing(edit frame, game, ticks)
+    :climbing | :won => draw_climb(edit frame, game, camera)
+    :lost(_) => draw_flight(edit frame, game)
+  }
+}
+
+fn draw_flight(edit frame: Frame, game: Game) {
+  draw_old_sweater(edit frame, game)
   draw_strand(edit frame, game)
-  draw_grub(edit frame, old_placement, game.grub)
+  draw_loose_end(edit frame, game)
+  if not game.grub.has_fallen_off() { draw_grub(edit frame, old_placement, game.grub) }
+}
+
+// Hangs a tail from the last stitch, which is where the ride starts.
+fn draw_loose_end(edit frame: Frame, game: Game) {
+  if game.yarn.is_unraveled() { return }
+  sweater = game.old_sweater()
+  (column, _) = old_placement.corner(sweater.spot_of(sweater.stitches.size - 1))
+  frame.put(column + 1, hem_row + 1, "╰~~", dye(:cream).on(night))
+  frame.put(column + 5, hem_row + 1, "loose end", muted.on(night))
+}
+
+// The yarn's end hangs from the new collar, and the grub swings across on it.
+fn draw_swing(edit frame: Frame, game: Game, ticks: Size) {
+  sweater = game.new_sweater()
+  placement = new_placement(sweater.width)
+  (from_column, from_top) = old_placement.corner(game.grub.spot)
+  (to_column, to_row) = placement.corner(landing(sweater).moved(0, 1))
+  ticks_left = swing_ticks - ticks
+
+  // It's yanked up in an arc, whose top is this many rows above a straight line.
+  arc_height = 9
+  lift = 4 * arc_height * ticks * ticks_left / (swing_ticks * swing_ticks)
+  column = from_column + (to_column - 1 - from_column) * ticks / swing_ticks
+  row = from_top + 1 + (to_row - from_top - 1) * ticks / swing_ticks - lift
+
+  collar = placement.corner(sweater.spot_of(sweater.stitches.size - 1))
+  draw_taut_yarn(edit frame, (column + 2, row), collar)
+  frame.put(column, row, grub_body(:chunky, :right), grub_style)
+}
+
+// Draws a straight line between two cells, without its ends.
+fn draw_taut_yarn(edit frame: Frame, from: (Int, Int), to: (Int, Int)) {
+  (columns, rows) = (to.0 - from.0, to.1 - from.1)
+  steps = max(columns.abs(), rows.abs())
+  mark = if columns.abs() > rows.abs() { "~" } else { "(" }
+  for step in 1..steps {
+    frame.put(
+      from.0 + columns * step / steps,
+      from.1 + rows * step / steps,
+      mark,
+      dye(:cream).on(night),
+    )
+  }
+}
+
+// A close-up of the new sweater takes the old one's place, and the preview becomes a map.
+fn draw_climb(edit frame: Frame, game: Game, camera: Camera) {
+  sweater = game.new_sweater()
+  left = (strand_column - sweater.width * Gauge.chunky.columns) / 2
+  placement = Placement { left, bottom: hem_row - 1 + camera.scroll, gauge: :chunky }
+
+  // It has a frame of its own, which cuts off the rows that are out of sight.
+  var close_up = dark_frame(strand_column, hem_row)
+  draw_sleeves(edit close_up, placement, sweater, 0, sweater.stitches.size)
+  for index, stitch in sweater.stitches {
+    if stitch is some(color) {
+      draw_stitch(edit close_up, placement, sweater.spot_of(index), color)
+    }
+  }
+
+  draw_grub(edit close_up, placement, game.grub)
+  frame.put_frame(0, 1, close_up)
+  draw_grub(edit frame, new_placement(sweater.width), game.grub)
 }
 
 fn draw_old_sweater(edit frame: Frame, game: Game) {
@@ -98,15 +172,19 @@ fn strand_cells(from: (Int, Int), to: (Int, Int)) -> List<(Int, Int, Str)> {
   cells
 }
 
-table grub_body(facing: Side) -> Str {
-  :left  => ":))"
-  :right => "((:"
+table grub_body(gauge: Gauge, facing: Side) -> Str {
+  :chunky | :left  => ":))"
+  :chunky | :right => "((:"
+  :fine   | :left  => ":)"
+  :fine   | :right => "(:"
 }
 
-// The grub takes half of a stitch's height, so the color that it would eat shows beside it.
+const grub_style = night.on(grub_green, bold: true)
+
+// The grub takes half of a chunky stitch's height, so the color that it would eat shows beside it.
 fn draw_grub(edit frame: Frame, placement: Placement, grub: Grub) {
   (column, top) = placement.corner(grub.spot)
   is_high = not grub.is_standing() and grub.motion is not :falling(1) and top > 0
-  row = if is_high { top } else { top + 1 }
-  frame.put(column, row, grub_body(grub.facing), night.on(grub_green, bold: true))
+  row = if is_high { top } else { top + placement.gauge.rows - 1 }
+  frame.put(column, row, grub_body(placement.gauge, grub.facing), grub_style)
 }

@@ -1,8 +1,9 @@
 // What the screen shows, and what each key does.
 import extra/term_ui as ui
 import extra/tui { Frame, Key }
+import ./app { App }
 import ./game { Action, Game, tick_time }
-import ./palette { grub_green, muted, night, white }
+import ./palette { dark_frame, grub_green, muted, night, white }
 import ./scene { draw_game }
 
 // The game is drawn on a stage of this size, in the middle of the terminal.
@@ -25,24 +26,24 @@ const actions: List<(Key, Action)> = [
 ]
 
 // This runs again after every key or timer, so the state changes only inside a handler.
-pub fn show(edit game: Game) {
+pub fn show(edit app: App) {
   for (key, action) in actions {
-    if ui.is_pressed(key) { game.act(action) }
+    if ui.is_pressed(key) { app.act(action) }
   }
 
   if ui.is_pressed(:char('q')) { ui.quit() }
-  if ui.every("tick", tick_time) { game.tick() }
-  ui.canvas((edit frame) => draw(edit frame, game))
+  if ui.every("tick", tick_time) { app.tick() }
+  ui.canvas((edit frame) => draw(edit frame, app))
 }
 
-fn draw(edit frame: Frame, game: Game) {
-  darken(edit frame)
-  var stage = Frame.new((stage_columns, stage_rows))
-  darken(edit stage)
+fn draw(edit frame: Frame, app: App) {
+  game = app.game
+  frame = dark_frame(frame.columns, frame.rows)
+  var stage = dark_frame(stage_columns, stage_rows)
   bites_left = game.rules.appetite - game.yarn.bites()
   stage.put(34, 0, "Bites", muted.on(night))
   stage.put(40, 0, "●".repeat(bites_left) + "○".repeat(game.yarn.bites()), grub_green.on(night))
-  draw_game(edit stage, game)
+  draw_game(edit stage, game, app.camera)
   stage.put(1, stage_rows - 2, advice(game), white.on(night))
   stage.put(1, stage_rows - 1, key_help, muted.on(night))
   frame.put_frame(
@@ -62,10 +63,4 @@ fn advice(game: Game) -> Str {
     :lost(:unraveled) => "The stitch was pulled out from under you."
     :lost(:fell) => "You fell off the sweater."
   }
-}
-
-// The colors of the yarn need a dark background, whatever the terminal's is.
-fn darken(edit frame: Frame) {
-  blank = " ".repeat(frame.columns)
-  for row in 0..frame.rows { frame.put(0, row, blank, muted.on(night)) }
 }

@@ -1,16 +1,16 @@
 // A Session runs the view with no terminal.
 import ./pattern { Pattern }
 
-type Player { game: Game, session: ui.Session }
+type Player { app: App, session: ui.Session }
 
 fn Player.new() -> Player {
-  var player = Player { game: Pattern.stripes.new_game(), session: ui.Session.new((80, 24)) }
+  var player = Player { app: App.new(Pattern.stripes), session: ui.Session.new((80, 24)) }
   _ = player.screen()
   player
 }
 
 fn Player.screen(edit self) -> Text {
-  frame = @session.render((edit provider) => with ui.View = edit provider { show(edit @game) })
+  frame = @session.render((edit provider) => with ui.View = edit provider { show(edit @app) })
   frame.text()
 }
 
@@ -49,7 +49,7 @@ test "the arrows and WASD move the grub" {
   expect player.cells(4, 5, 8) == ":))"
   player.press(up)
   player.wait(200ms)
-  expect player.game.grub.spot.row == 10
+  expect player.app.game.grub.spot.row == 10
 }
 
 test "Space makes a hole, and changes the preview in the same frame" {
@@ -64,4 +64,27 @@ test "a grub that stays on the collar is caught" {
   player.press("a")
   player.wait(9s)
   expect player.screen().contains("pulled out from under you")
+}
+
+test "Enter on the loose end swings the grub across, to a close-up that follows it" {
+  var player = Player.new()
+  for _ in 0..3 {
+    player.press("s")
+    player.wait(600ms)
+  }
+
+  expect player.cells(18, 5, 8) == ":))" and player.cells(21, 6, 19) == "╰~~ loose end"
+  player.press("\r")
+  player.wait(7500ms)
+  expect player.app.game.phase is :swinging(_) and player.screen().contains("((:~")
+  player.wait(2s)
+  expect player.cells(18, 36, 39) == ":))" and player.cells(19, 74, 76) == ":)"
+
+  // Three jumps reach the fifth row, and the hem scrolls out of sight.
+  for keys in ["aa", "w", "w", "w"] {
+    player.press(keys)
+    player.wait(1s)
+  }
+
+  expect player.app.game.grub.underfoot().row == 4 and player.cells(14, 30, 33) == ":))"
 }

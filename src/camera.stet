@@ -1,0 +1,22 @@
+// Scrolls the close-up of the new sweater, which is taller than the screen.
+import ./game { Game }
+
+// The camera tries to keep this many rows of stitches in sight below the grub.
+const rows_below = 3
+
+// How many rows of stitches fit in the close-up.
+const rows_in_sight = 10
+
+// `scroll` is in rows of the screen, of which a stitch takes two. `target` is in rows of stitches.
+pub type Camera { pub readonly scroll: Int = 0, target: Int = 0 }
+
+pub fn Camera.new() -> Camera { Camera {} }
+
+// Glides toward the grub. It ignores a jump until that lands, so that the view doesn't bob.
+pub fn Camera.follow(edit self, game: Game) {
+  if game.phase is not (:climbing | :won) { return }
+  highest = max(game.new_sweater().height() + 1 - rows_in_sight, 0)
+  wanted = (game.grub.spot.row - rows_below).clamp(0, highest)
+  if game.grub.is_standing() or wanted < @target { @target = wanted }
+  @scroll += (2 * @target - @scroll).sign()
+}
