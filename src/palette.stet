@@ -12,6 +12,7 @@ pub const shadow = rgb(34, 31, 40)
 pub const muted = rgb(150, 144, 160)
 pub const white = rgb(250, 248, 240)
 pub const alarm = rgb(255, 84, 72)
+pub const amber = rgb(255, 176, 96)
 pub const grub_green = rgb(150, 240, 90)
 
 // Wool is pale and silk is dark, so that footing can be told without telling hues apart.

@@ -7,6 +7,8 @@ import ./fabric { Gauge, Placement, draw_sleeves, draw_stitch }
 import ./game { Game, landing, swing_ticks }
 import ./grub { Grub, Side }
 import ./palette { alarm, dark_frame, dye, grub_green, muted, night, white }
+import ./preview { draw_preview }
+import ./reach { Reach }
 
 // Both hems are on this row of the screen.
 const hem_row = 20
@@ -23,8 +25,8 @@ fn new_placement(width: Width) -> Placement {
   Placement { left: 68 - width, bottom: hem_row, gauge: :fine }
 }
 
-pub fn draw_game(edit frame: Frame, game: Game, camera: Camera) {
-  draw_preview(edit frame, game)
+pub fn draw_game(edit frame: Frame, game: Game, reach: Reach, camera: Camera) {
+  draw_preview(edit frame, new_placement(game.rules.new_width), game, reach)
   match game.phase {
     :waiting | :fleeing(_) | :holding_on => draw_flight(edit frame, game)
     :swinging(ticks) => draw_swing(edit frame, game, ticks)
@@ -114,23 +116,6 @@ fn draw_old_sweater(edit frame: Frame, game: Game) {
       old_placement.put(edit frame, spot, ["≈≈≈", "≈≈≈"], style)
     } else {
       draw_stitch(edit frame, old_placement, spot, color)
-    }
-  }
-}
-
-// Draws all of the new sweater. Silk that isn't knitted yet is faint.
-fn draw_preview(edit frame: Frame, game: Game) {
-  sweater = game.new_sweater()
-  placement = new_placement(sweater.width)
-  knitted = game.yarn.knitted()
-  draw_sleeves(edit frame, placement, sweater, 0, knitted)
-  for index, stitch in sweater.stitches {
-    color = stitch else continue
-    spot = sweater.spot_of(index)
-    if index < knitted or color.is_woolly {
-      draw_stitch(edit frame, placement, spot, color)
-    } else {
-      placement.put(edit frame, spot, [" ·"], dye(color).on(dye(color).toward(night, 55)))
     }
   }
 }

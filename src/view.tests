@@ -59,6 +59,16 @@ test "Space makes a hole, and changes the preview in the same frame" {
   expect player.cells(18, 60, 76) == " ·▓▓ ·▓▓ · · · ·"
 }
 
+test "the preview shows which wool is in reach, and which way a bite would slide it" {
+  var player = Player.new()
+  expect player.screen().contains("Stuck at row 5 of 17")
+  expect player.cells(16, 60, 76) == " · · · · ·▓▓▓▓▓▓"
+  expect player.cells(15, 60, 76) == "░░░░░░ · · · · ·"
+  player.press("s")
+  expect player.cells(19, 60, 76) == "▓▓▓▓▓▓▓▓▓▓▓▓><←▓"
+  expect player.cells(18, 60, 76) == "→▓ ·→▓ · · · · ·"
+}
+
 test "a grub that stays on the collar is caught" {
   var player = Player.new()
   player.press("a")

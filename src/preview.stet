@@ -1,0 +1,42 @@
+// Draws the baby's sweater as it will be, with what the grub could climb and what a bite would
+// move.
+import extra/tui { Frame }
+import ./cloth { Cloth, Spot }
+import ./fabric { Placement, draw_sleeves, draw_stitch }
+import ./game { Game }
+import ./palette { dye, grub_green, night }
+import ./reach { Reach }
+
+pub fn draw_preview(edit frame: Frame, placement: Placement, game: Game, reach: Reach) {
+  sweater = game.new_sweater()
+  knitted = game.yarn.knitted()
+  bite = game.mouthful().map(index => game.yarn.new_index(index))
+  draw_sleeves(edit frame, placement, sweater, 0, knitted)
+  for index, stitch in sweater.stitches {
+    color = stitch else continue
+    spot = sweater.spot_of(index)
+    hue = dye(color)
+    if index == bite {
+      placement.put(edit frame, spot, ["><"], night.on(grub_green, bold: true))
+    } else if color.is_woolly {
+      is_in_reach = reach.footholds.has(spot)
+      (fill, shade) = if is_in_reach { ("▓", hue) } else { ("░", hue.toward(night, 30)) }
+      style = shade.on(shade.toward(night, if is_in_reach { 30 } else { 45 }))
+      placement.put(edit frame, spot, [fill.repeat(2)], style)
+      if bite is some(eaten) and eaten < index {
+        arrow = slide_arrow(spot, sweater.spot_of(index - 1))
+        backing = if is_in_reach { hue.toward(night, 8) } else { hue.toward(night, 53) }
+        placement.put(edit frame, spot, [arrow], night.on(backing))
+      }
+    } else if index < knitted {
+      draw_stitch(edit frame, placement, spot, color)
+    } else {
+      placement.put(edit frame, spot, [" ·"], hue.on(hue.toward(night, 55)))
+    }
+  }
+}
+
+// A stitch only ever slides along its row, or around the bend to the row below.
+fn slide_arrow(from: Spot, to: Spot) -> Str {
+  if to.row < from.row { "↓" } else if to.column < from.column { "←" } else { "→" }
+}

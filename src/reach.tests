@@ -1,0 +1,56 @@
+import random
+import ./color { Color }
+import ./grub { Grub }
+import ./helpers { cloth_of }
+
+test "a leap spans two rows and two columns, and no more" {
+  expect Reach.of(cloth_of(["nCnn", "nnnn", "nnnC"])).is_climbable()
+  expect Reach.of(cloth_of(["Cnnn", "nnnn", "nnnC"])).rows_climbed == 1
+  expect Reach.of(cloth_of(["nnnC", "nnnn", "nnnn", "nnnC"])).rows_climbed == 1
+}
+
+test "the way up may lead down first" {
+  chart = ["Cnnnnnn", "nnnnnnn", "Cnnnnnn", "nnnnnnC", "nnCnnnn", "nnnnCnC"]
+  expect Reach.of(cloth_of(chart)).is_climbable()
+}
+
+test "nothing is in reach if the grub lands on silk" {
+  reach = Reach.of(cloth_of(["CC", "Cn"]))
+  expect reach.footholds.is_empty() and not reach.is_climbable()
+}
+
+// Tries every move at every tick, and returns all the stitches that the real grub ever stands on.
+fn explore(sweater: Cloth) -> Set<Spot> {
+  start = Grub.above(landing(sweater), sweater)
+  var seen = Set.of([start]), unexplored: List<Grub> = [start], footholds = Set<Spot>()
+  while unexplored.pop() is some(grub) {
+    if grub.is_standing() { footholds.add(grub.underfoot()) }
+    for move in 0..5 {
+      var next = grub
+      match move {
+        0 => next.step(:left, sweater)
+        1 => next.step(:right, sweater)
+        2 => next.jump(sweater)
+        3 => next.drop(sweater)
+        else => next.tick(sweater)
+      }
+
+      if not next.has_fallen_off() and not seen.has(next) {
+        seen.add(next)
+        unexplored.push(next)
+      }
+    }
+  }
+
+  footholds
+}
+
+test "the footholds are exactly those that the grub can get to" {
+  var rng = random.new(each(0..300))
+  stitches = List.filled_by(rng.between(1, 140), index => {
+    some(if index == 0 or rng.chance(0.25) { Color.gold } else { Color.navy })
+  })
+
+  sweater = Cloth { stitches, width: rng.between(1, 10), starts_at: :hem }
+  expect Reach.of(sweater).footholds == explore(sweater)
+}
