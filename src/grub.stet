@@ -10,7 +10,10 @@ pub const moves_in_air = 2
 
 const ticks_per_row_up = 2
 const ticks_at_top = 9
-const ticks_per_row_down = 3
+
+// The grub falls slowly enough for a player to nibble any stitch that it passes.
+const ticks_per_row_down = 5
+const ticks_to_lose_grip = 7
 
 pub table Side | step: Int {
   left         | -1
@@ -119,6 +122,6 @@ pub fn Grub.settle(edit self, cloth: Cloth) {
     @motion = :standing
     @moves_left = moves_in_air
   } else if @is_standing() {
-    @motion = :falling(ticks_per_row_down)
+    @motion = :falling(ticks_to_lose_grip)
   }
 }

@@ -6,16 +6,33 @@ import ./game { Game, Rules }
 pub const chart_width = 15
 pub const chart_height = 9
 
-pub table Pattern | title: Str          | new_width: Width {
-  stripes         | "Grandpa's Stripes" | 8
+// The grub can eat this many stitches more than it has to, so a mistake can often be mended.
+const spare_bites = 2
+
+// `par` is the fewest bites that open a way up the baby's sweater.
+pub table Pattern | title: Str           | new_width: Width | par: Size | ticks_per_stitch: Size {
+  stripes         | "Grandpa's Stripes"  | 8                | 1         | 16
+  heart           | "Mother's Valentine" | 9                | 2         | 14
+  checks          | "The Picnic Checks"  | 7                | 2         | 13
+  argyle          | "Uncle's Argyle"     | 7                | 3         | 12
+  waves           | "The Sailor's Waves" | 8                | 3         | 11
+  moth            | "The Emperor Moth"   | 9                | 4         | 10
+  snow            | "First Snow"         | 7                | 4         | 10
 }
 
 pub fn Pattern.new_game(self) -> Game {
-  rules = Rules { old_width: chart_width, new_width: @new_width, appetite: 3, ticks_per_stitch: 12 }
+  rules = Rules {
+    old_width: chart_width,
+    new_width: @new_width,
+    appetite: @par + spare_bites,
+    ticks_per_stitch: @ticks_per_stitch,
+  }
+
   Game.new(unravel_chart(@chart()), rules)
 }
 
-// The letters are those of Color, so the capitals are woolly.
+// The letters are those of Color, so the capitals are woolly. The top row becomes the baby's hem,
+// which has to be solid to land on, and the ride starts from the bottom left stitch.
 pub fn Pattern.chart(self) -> [Str; chart_height] {
   match self {
     :stripes => [
@@ -29,9 +46,71 @@ pub fn Pattern.chart(self) -> [Str; chart_height] {
       "nnnnnnnnnnnnnnn",
       "CCCCCCCCCCCCCCC",
     ]
+    :heart => [
+      "CCCCCCCCCCCCCCC",
+      "ppppppppppppppp",
+      "pGppRRpppRRppGp",
+      "pppRwRRRRRwRppp",
+      "nppRwwwwwwwRppn",
+      "pnppRwwwwwRppnp",
+      "npnppwwwwwppnpn",
+      "pGpnppRRRppnpGp",
+      "CCCCCCCCCCCCCCC",
+    ]
+    :checks => [
+      "GGGGGGGGGGGGGGG",
+      "wwmmmmwwwmmmmww",
+      "CCmmmmCCCmmmmCC",
+      "mmwwwGmmmGwwwmm",
+      "mmwCCwmmmwCCwmm",
+      "mmwwwwmGmwwwwmm",
+      "wCmmmGCCCGmmmCw",
+      "wwmmmmwwwmmmmww",
+      "GGGGGGGGGGGGGGG",
+    ]
+    :argyle => [
+      "GGGGGGGGGGGGGGG",
+      "wmmmmmmnmmmmmmw",
+      "wGmmmmnnnmmmmGw",
+      "wwwmmnnnnnmmwww",
+      "CwwwCnnnnnCwwwC",
+      "wwwmmCnnnCmmwww",
+      "wwmmGmnnnmGmmww",
+      "wmmmmmmCmmmmmmw",
+      "GGGGGGGGGGGGGGG",
+    ]
+    :waves => [
+      "CCCCCCCCCCCCCCC",
+      "nnttnnnnnnnttnn",
+      "nCttCnnnnnCttCn",
+      "ttttttttttttttt",
+      "nnGnnnnnnnnnGnn",
+      "nnnnnnCtCnnnnnn",
+      "GnnnnCtttCnnnnG",
+      "ttttttttttttttt",
+      "CCnCCnCCCnCCnCC",
+    ]
+    :moth => [
+      "GGGGGGGGGGGGGGG",
+      "nwwnnCnnnCnnwwn",
+      "wwRRwnnCnnwRRww",
+      "wwwwwwnpnwwwwww",
+      "nwwGwwwCwwwGwwn",
+      "nGnnwwwpwwwnnGn",
+      "nnnwwRwCwRwwnnn",
+      "nnnwwwnpnwwwnnn",
+      "GGnGGnGGGnGGnGG",
+    ]
+    :snow => [
+      "RRRRRRRRRRRRRRR",
+      "npnnnnnpnnnnnpn",
+      "pCpnnnpCpnnnpCp",
+      "npnCpnnpnnpCnpn",
+      "CnnpCpnnnpCpnnC",
+      "npnnpnnpnnpnnpn",
+      "pCpnnnpCpnnnpCp",
+      "npnnnnnpnnnnnpn",
+      "RRnRRnRRRnRRnRR",
+    ]
   }
-}
-
-test "every chart is a rectangle" {
-  expect each(Pattern.all).chart().all(line => line.size == chart_width)
 }

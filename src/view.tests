@@ -72,7 +72,7 @@ test "the preview shows which wool is in reach, and which way a bite would slide
 test "a grub that stays on the collar is caught" {
   var player = Player.new()
   player.press("a")
-  player.wait(9s)
+  player.wait(12s)
   expect player.screen().contains("pulled out from under you")
 }
 
@@ -80,7 +80,7 @@ test "Enter on the loose end swings the grub across, to a close-up that follows 
   var player = Player.new()
   for _ in 0..3 {
     player.press("s")
-    player.wait(600ms)
+    player.wait(1s)
   }
 
   expect player.cells(18, 5, 8) == ":))" and player.cells(21, 6, 19) == "╰~~ loose end"
