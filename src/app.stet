@@ -1,15 +1,67 @@
-// The state around a game.
+// The state around a game: which sweater is being played, the pause, and the best results so far.
 import ./camera { Camera }
 import ./game { Action, Game }
 import ./pattern { Pattern }
 
-pub type App { pub readonly game: Game, pub readonly camera: Camera = Camera.new() }
+pub type App {
+  pub readonly pattern: Pattern,
+  pub readonly game: Game,
+  pub readonly camera: Camera = Camera.new(),
+  // The rules are shown during a pause, so the program starts with one.
+  pub readonly is_paused: Bool = true,
+  pub readonly fewest_bites: Map<Pattern, Size> = Map(),
+}
 
-pub fn App.new(pattern: Pattern) -> App { App { game: pattern.new_game() } }
+pub fn App.new() -> App {
+  App { pattern: Pattern.all[0], game: Pattern.all[0].new_game() }
+}
 
-pub fn App.act(edit self, action: Action) { @game.act(action) }
+pub fn App.pause(edit self) { @is_paused = true }
+
+pub fn App.resume(edit self) { @is_paused = false }
+
+// Returns whether time matters, which is also when the player has an attempt to lose.
+pub fn App.is_running(self) -> Bool {
+  not @is_paused and @game.phase is not (:waiting | :won | :lost(_))
+}
+
+pub fn App.act(edit self, action: Action) {
+  if @is_paused { return }
+  @game.act(action)
+  @record_win()
+}
 
 pub fn App.tick(edit self) {
+  if @is_paused { return }
   @game.tick()
   @camera.follow(@game)
+  @record_win()
+}
+
+fn App.record_win(edit self) {
+  if @game.phase is not :won { return }
+  bites = @game.yarn.bites()
+  edit fewest = @fewest_bites.get_or_insert(@pattern, bites)
+  fewest = min(fewest, bites)
+}
+
+// Takes the obvious next step: into the game, across the yarn, or on from a win or a loss.
+pub fn App.go_on(edit self) {
+  if @is_paused { return @resume() }
+  match @game.phase {
+    :won => @change_sweater(1)
+    :lost(_) => @restart()
+    else => if @game.can_ride() { @act(:ride) }
+  }
+}
+
+pub fn App.restart(edit self) {
+  @game = @pattern.new_game()
+  @camera = Camera.new()
+}
+
+// Starts a later or an earlier sweater. The first comes after the last.
+pub fn App.change_sweater(edit self, offset: Int) {
+  @pattern = Pattern.all[(Int(@pattern) + offset).floor_mod(Pattern.all.size)]
+  @restart()
 }

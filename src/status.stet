@@ -1,18 +1,21 @@
 // The lines of text above and below the sweaters.
 import extra/tui { Frame }
+import ./app { App }
 import ./game { Game }
-import ./palette { amber, grub_green, muted, night }
+import ./palette { amber, grub_green, muted, night, white }
+import ./pattern { Pattern }
 import ./reach { Reach }
 
-pub fn draw_header(edit frame: Frame, game: Game, reach: Reach) {
-  bites = game.yarn.bites()
-  frame.put(34, 0, "Bites", muted.on(night))
-  frame.put(
-    40,
-    0,
-    "●".repeat(game.rules.appetite - bites) + "○".repeat(bites),
-    grub_green.on(night),
-  )
+const keys_while_running = "←→ crawl  ↑ jump  ↓ drop  Space nibble  Enter ride  r retry  p pause"
+const keys_at_rest = "←→ crawl  ↑ jump  ↓ drop  Space nibble  n/b sweater  r retry  ? rules  q quit"
+
+pub fn draw_header(edit frame: Frame, app: App, reach: Reach) {
+  frame.put(1, 0, "{Int(app.pattern) + 1}/{Pattern.all.size}", muted.on(night))
+  frame.put(5, 0, app.pattern.title, white.on(night, bold: true))
+  bites = app.game.yarn.bites()
+  frame.put(30, 0, "Par {app.pattern.par}   Bites", muted.on(night))
+  belly = "●".repeat(app.game.rules.appetite - bites) + "○".repeat(bites)
+  frame.put(44, 0, belly, grub_green.on(night))
   if reach.is_climbable() {
     frame.put(59, 0, "The way up is open", grub_green.on(night, bold: true))
   } else {
@@ -20,24 +23,28 @@ pub fn draw_header(edit frame: Frame, game: Game, reach: Reach) {
   }
 }
 
+pub fn draw_footer(edit frame: Frame, app: App, reach: Reach) {
+  frame.put(1, frame.rows - 2, advice(app.game, reach), white.on(night))
+  keys = if app.is_running() { keys_while_running } else { keys_at_rest }
+  frame.put(1, frame.rows - 1, keys, muted.on(night))
+}
+
 // Says what the player should do next.
-pub fn advice(game: Game, reach: Reach) -> Str {
+fn advice(game: Game, reach: Reach) -> Str {
   match game.phase {
     :waiting => "Study the baby's sweater. The unraveling starts when you move."
     :fleeing(_) => flight_advice(reach.is_climbable(), game.is_full(), game.can_ride())
     :holding_on | :swinging(_) => "Hold on!"
     :climbing if reach.is_climbable() => "Now climb what you made, right to the top row."
-    :climbing => "This sweater has no way up."
-    :won => "You made it."
-    :lost(:unraveled) => "The stitch was pulled out from under you."
-    :lost(:fell) => "You fell off the sweater."
+    :climbing => "This sweater has no way up. Press r to try again."
+    :won | :lost(_) => ""
   }
 }
 
 table flight_advice(is_climbable: Bool, is_full: Bool, can_ride: Bool) -> Str {
   true  | _     | true  => "Press Enter to ride the yarn across."
   true  | _     | false => "That can be climbed! Get down to the loose end, at the left of the hem."
-  false | true  | _     => "You're full, and there's still no way up."
+  false | true  | _     => "You're full, and there's still no way up. Press r to try again."
   false | false | true  => "You could ride from here, but there's no way up yet."
   false | false | false => "A nibble takes out the >< stitch, and all the later wool follows its arrow."
 }

@@ -2,17 +2,18 @@
 import extra/term_ui as ui
 import extra/tui { Frame, Key }
 import ./app { App }
+import ./cards { draw_loss, draw_rules, draw_win }
 import ./game { Action, tick_time }
-import ./palette { dark_frame, muted, night, white }
+import ./palette { dark_frame }
 import ./reach { Reach }
 import ./scene { draw_game }
-import ./status { advice, draw_header }
+import ./status { draw_footer, draw_header }
 
 // The game is drawn on a stage of this size, in the middle of the terminal.
 const stage_columns = 80
 const stage_rows = 24
 
-const key_help = "←→ crawl   ↑ jump   ↓ drop   Space nibble   Enter ride   q quit"
+const wingbeat = 300ms
 
 const actions: List<(Key, Action)> = [
   (:left, :step(:left)),
@@ -24,29 +25,61 @@ const actions: List<(Key, Action)> = [
   (:down, :drop),
   (:char('s'), :drop),
   (:char(' '), :nibble),
-  (:enter, :ride),
 ]
 
 // This runs again after every key or timer, so the state changes only inside a handler.
 pub fn show(edit app: App) {
+  ui.with_size((columns, rows) => {
+    if columns < stage_columns or rows < stage_rows {
+      // No time passes here, since the player can't see the game.
+      ui.text(
+        "Please make the terminal at least {stage_columns} by {stage_rows}, or press q to quit."
+      )
+      if ui.is_pressed(:char('q')) { ui.quit() }
+      return
+    }
+
+    handle_keys(edit app)
+    is_animated = app.is_running() or app.game.phase is :won
+    if is_animated and ui.every("tick", tick_time) { app.tick() }
+    are_wings_up = ui.elapsed().ms() / wingbeat.ms() % 2 == 0
+    ui.canvas((edit frame) => draw(edit frame, app, are_wings_up))
+  })
+}
+
+fn handle_keys(edit app: App) {
   for (key, action) in actions {
     if ui.is_pressed(key) { app.act(action) }
   }
 
-  if ui.is_pressed(:char('q')) { ui.quit() }
-  if ui.every("tick", tick_time) { app.tick() }
-  ui.canvas((edit frame) => draw(edit frame, app))
+  if ui.is_pressed(:enter) { app.go_on() }
+  if ui.is_pressed(:char('r')) { app.restart() }
+  if ui.is_pressed(:char('p')) or ui.is_pressed(:char('?')) or ui.is_pressed(:escape) {
+    if app.is_paused { app.resume() } else { app.pause() }
+  }
+
+  // A slip of the finger onto these keys shouldn't throw an attempt away.
+  if not app.is_running() and ui.is_pressed(:char('n')) { app.change_sweater(1) }
+  if not app.is_running() and ui.is_pressed(:char('b')) { app.change_sweater(-1) }
+  if ui.is_pressed(:char('q')) {
+    if app.is_running() { app.pause() } else { ui.quit() }
+  }
 }
 
-fn draw(edit frame: Frame, app: App) {
-  game = app.game
-  frame = dark_frame(frame.columns, frame.rows)
+fn draw(edit frame: Frame, app: App, are_wings_up: Bool) {
   var stage = dark_frame(stage_columns, stage_rows)
-  reach = Reach.of(game.new_sweater())
-  draw_header(edit stage, game, reach)
-  draw_game(edit stage, game, reach, app.camera)
-  stage.put(1, stage_rows - 2, advice(game, reach), white.on(night))
-  stage.put(1, stage_rows - 1, key_help, muted.on(night))
+  reach = Reach.of(app.game.new_sweater())
+  draw_header(edit stage, app, reach)
+  draw_game(edit stage, app.game, reach, app.camera)
+  draw_footer(edit stage, app, reach)
+  match app.game.phase {
+    _ if app.is_paused => draw_rules(edit stage)
+    :won => draw_win(edit stage, app, are_wings_up)
+    :lost(loss) => draw_loss(edit stage, loss)
+    else => {}
+  }
+
+  frame = dark_frame(frame.columns, frame.rows)
   frame.put_frame(
     max(frame.columns - stage_columns, 0) / 2,
     max(frame.rows - stage_rows, 0) / 2,

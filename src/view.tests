@@ -1,11 +1,11 @@
 // A Session runs the view with no terminal.
-import ./pattern { Pattern }
 
 type Player { app: App, session: ui.Session }
 
+// Starts at the first sweater, with the rules put away.
 fn Player.new() -> Player {
-  var player = Player { app: App.new(Pattern.stripes), session: ui.Session.new((80, 24)) }
-  _ = player.screen()
+  var player = Player { app: App.new(), session: ui.Session.new((80, 24)) }
+  player.press("\r")
   player
 }
 
@@ -97,4 +97,45 @@ test "Enter on the loose end swings the grub across, to a close-up that follows 
   }
 
   expect player.app.game.grub.underfoot().row == 4 and player.cells(14, 30, 33) == ":))"
+}
+
+test "p, ? and Esc pause and show the rules" {
+  key = each("p", "?", "\x1b")
+  var player = Player.new()
+  player.press("a")
+  player.press(key)
+  player.wait(20s)
+  expect player.screen().contains("HAND-ME-DOWN") and player.app.game.yarn.pulled == 0
+  player.press(key)
+  player.wait(1s)
+  expect not player.screen().contains("HAND-ME-DOWN") and player.app.game.yarn.pulled == 1
+}
+
+test "q only pauses an attempt, and then quits" {
+  var player = Player.new()
+  player.press("aq")
+  expect player.app.is_paused and not player.session.has_quit()
+  player.press("q")
+  expect player.session.has_quit()
+}
+
+test "n and b change the sweater, but not during an attempt, and r starts again" {
+  var player = Player.new()
+  player.press("nnb")
+  expect player.screen().contains("2/7 Mother's Valentine")
+  player.press("s n")
+  expect player.screen().contains("2/7") and player.app.game.yarn.bites() == 1
+  player.press("r")
+  expect player.screen().contains("2/7") and player.app.game.yarn.bites() == 0
+}
+
+test "the game stops while the terminal is too small" {
+  var player = Player.new()
+  player.press("a")
+  player.session.resize(each((79, 24), (80, 23)))
+  player.wait(20s)
+  expect player.screen().contains("at least 80 by 24") and player.app.game.yarn.pulled == 0
+  player.session.resize((120, 40))
+  player.wait(1s)
+  expect player.cells(8, 21, 24) == "1/7" and player.app.game.yarn.pulled == 1
 }

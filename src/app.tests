@@ -1,0 +1,61 @@
+import ./bot
+
+fn App.win_by_eating(edit self, meal: [Size]) {
+  for press in bot.play(@game, meal) else panic("that meal can't win") {
+    if press is some(action) { @act(action) }
+    for _ in 0..bot.ticks_per_press { @tick() }
+  }
+}
+
+fn resumed() -> App {
+  var app = App.new()
+  app.resume()
+  app
+}
+
+test "nothing happens during a pause" {
+  var app = resumed()
+  app.act(:drop)
+  app.pause()
+  before = app.game
+  app.act(:nibble)
+  for _ in 0..100 { app.tick() }
+  expect app.game == before
+}
+
+test "going on from the rules doesn't start the unraveling, even twice" {
+  var app = App.new()
+  app.go_on()
+  app.go_on()
+  expect not app.is_paused and app.game.phase is :waiting
+}
+
+test "a loss goes on to the same sweater, as good as new" {
+  var app = resumed()
+  app.act(:drop)
+  app.act(:nibble)
+  for _ in 0..1000 { app.tick() }
+  expect app.game.phase is :lost(_) and app.fewest_bites.is_empty()
+  app.go_on()
+  expect app.game == Pattern.stripes.new_game()
+}
+
+test "a win goes on to the next sweater, and the fewest bites are remembered" {
+  var app = resumed()
+  for (meal, fewest) in [([32, 110][..], 2), ([32][..], 1), ([32, 110][..], 1)] {
+    app.restart()
+    app.win_by_eating(meal.map(index => Size(index)))
+    expect app.fewest_bites.get(:stripes) == fewest
+  }
+
+  app.go_on()
+  expect app.game == Pattern.heart.new_game() and app.camera.scroll == 0
+}
+
+test "the sweaters go around in both directions" {
+  var app = resumed()
+  app.change_sweater(-1)
+  expect app.pattern == :snow
+  app.change_sweater(1)
+  expect app.pattern == :stripes
+}

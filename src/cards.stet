@@ -1,0 +1,111 @@
+// The boxes that are laid over the game: the rules, and how an attempt ended.
+import extra/tui { Frame, Run, Style }
+import ./app { App }
+import ./color { Color }
+import ./game { Loss }
+import ./palette { alarm, dye, grub_green, muted, night, shadow, white }
+import ./pattern { Pattern }
+
+const plain = white.on(shadow)
+const quiet = muted.on(shadow)
+const golden = dye(:gold).on(shadow, bold: true)
+
+fn line(text: Str, style: Style = plain) -> List<Run> { [Run { text, style }] }
+
+// Draws a box around these lines, centered on a column.
+fn draw_card(edit frame: Frame, center: Int, top: Int, lines: [List<Run>]) {
+  width = (lines.map(runs => runs.sum(run => run.text.char_count())).max() else 0) + 4
+  left = center - width / 2 - 1
+  frame.put(left, top, "╭{"╌".repeat(width)}╮", quiet)
+  for below, runs in lines {
+    frame.put(left, top + 1 + below, "╎{" ".repeat(width)}╎", quiet)
+    frame.put_row(left + 3, top + 1 + below, runs)
+  }
+
+  frame.put(left, top + 1 + lines.size, "╰{"╌".repeat(width)}╯", quiet)
+}
+
+fn swatches(is_woolly: Bool) -> List<Run> {
+  Color.all.filter(color => color.is_woolly == is_woolly).map(color => {
+    hue = dye(color)
+    Run { text: if is_woolly { "▓▓" } else { `\/` }, style: hue.toward(white, 20).on(hue) }
+  })
+}
+
+pub fn draw_rules(edit frame: Frame) {
+  grub = Run { text: "((:", style: night.on(grub_green, bold: true) }
+  lines = [
+    line("MOTH IN THE HAND-ME-DOWN", golden),
+    line(""),
+    line("You're a grub ") + [grub] + line(" on a sweater that's being unraveled into a baby's."),
+    line("Pale wool ")
+      + swatches(true)
+      + line(" holds you. Dark silk ")
+      + swatches(false)
+      + line(" doesn't."),
+    line(""),
+    line("1. Keep below the vanishing row."),
+    line("2. Nibble out the stitch behind you. Every later color shifts along,"),
+    line("   until the wool in the baby's sweater lines up into a way up."),
+    line("3. Stand on the loose end at the hem, and ride the yarn across."),
+    line("4. Climb what you made."),
+    line(""),
+    line("A jump is two rows high. In the air, tap ← or → up to twice."),
+    line("WASD work as the arrows do.", quiet),
+    line(""),
+    line("Enter to play", golden) + line("   q to quit", quiet),
+  ]
+
+  draw_card(edit frame, frame.columns / 2, 3, lines)
+}
+
+// The cards for an ending are centered here, so that they leave the baby's sweater in sight.
+const ending_column = 27
+
+table explanation(loss: Loss) -> Str {
+  :unraveled => "The stitch was pulled out from under you."
+  :fell      => "You fell off the sweater."
+}
+
+pub fn draw_loss(edit frame: Frame, loss: Loss) {
+  lines = [line(explanation(loss), alarm.on(shadow, bold: true)), line("Enter to try again")]
+  draw_card(edit frame, ending_column, 1, lines)
+}
+
+table moth(are_wings_up: Bool) -> [Str; 4] {
+  true  => [`  .--.  \ /  .--.`, ` ( () '-(:)-' () )`, `  '-._.-(_)-._.-'`, `    (_.' V '._)`]
+  false => [`        \ /`, `   _..--(:)--.._`, ` (_()_.-(_)-._()_)`, `    (_.' V '._)`]
+}
+
+pub fn draw_win(edit frame: Frame, app: App, are_wings_up: Bool) {
+  bites = app.game.yarn.bites()
+  verdict = if bites <= app.pattern.par {
+    "which is perfect"
+  } else {
+    "and par is {app.pattern.par}"
+  }
+
+  is_all_won = app.fewest_bites.size == Pattern.all.size
+  lines = moth(are_wings_up).map(row => line(" ".repeat(9) + row, dye(:cream).on(shadow))) + [
+    line(""),
+    line(
+      if is_all_won {
+        "Every sweater is handed down!"
+      } else {
+        "Snug in the collar, you turn into a moth."
+      },
+      golden,
+    ),
+    line("It took {bites.with_noun("bite", "bites")}, {verdict}."),
+    line("Sweaters  ", quiet)
+      + Pattern.all.map(pattern => Run { text: "{badge(app, pattern)} ", style: golden }),
+    line("Enter for the next sweater"),
+  ]
+
+  draw_card(edit frame, ending_column, 9, lines)
+}
+
+fn badge(app: App, pattern: Pattern) -> Str {
+  bites = app.fewest_bites.get(pattern) else return "·"
+  if bites <= pattern.par { "★" } else { "☆" }
+}
