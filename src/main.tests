@@ -2,6 +2,9 @@
 import sockets { FakeSignals }
 import system { FakeEnv, FakeLog, FakeStdin, FakeStdout }
 import unix { FakeTerminal }
+import ./bot
+import ./game { Action, tick_time }
+import ./pattern { Pattern }
 
 with Env = FakeEnv.new(),
   Log = FakeLog.new(),
@@ -16,6 +19,41 @@ test "q quits, and the terminal is put back" {
   Stdin.after(2s, "q")
   expect main() == 0 and Terminal.mode is :normal
   expect Stdout.out.contains("nibble")
+}
+
+table key_for(action: Action) -> Str {
+  :step(:left)  => "a"
+  :step(:right) => "d"
+  :jump         => "w"
+  :drop         => "s"
+  :nibble       => " "
+  :ride         => "\r"
+}
+
+test "all the sweaters can be played through from the keyboard" {
+  run_as_written()
+  set_time_limit(120s)
+  var time = 1s
+  for pattern in Pattern.all {
+    Stdin.after(time, "\r")
+    time += 1s
+
+    // The first key starts the ticks, and the rest are kept clear of them.
+    for number, press in bot.play(pattern.new_game(), bot.answer(pattern)) else panic("no win") {
+      if press is some(action) {
+        Stdin.after(if number == 0 { time } else { time + 10ms }, key_for(action))
+      }
+
+      time += tick_time * bot.ticks_per_press
+    }
+
+    time += 1s
+  }
+
+  Stdin.after(time, "q")
+  expect main() == 0
+  expect Stdout.out.contains("Every sweater is handed down!")
+    and Stdout.out.contains("★ ★ ★ ★ ★ ★ ★")
 }
 
 test "Ctrl-C isn't a success" {

@@ -28,7 +28,17 @@ fn main() {
   :started(child) = exec.start(program, options) else panic("it didn't start")
   terminal = Exec.stream(child, :input) else panic("it has no terminal")
   var screen = tui.Pane.new(80, 24, 0)
-  wait_for(terminal, edit screen, "nibble")
+  for (keys, expected) in [
+    ("", "MOTH IN THE HAND-ME-DOWN"),
+    ("\r", "Stuck at row 5 of 17"),
+    ("s", "><"),
+    (" ", "●●○"),
+    ("q", "Enter to play"),
+  ] {
+    terminal.add(keys.bytes)
+    wait_for(terminal, edit screen, expected)
+  }
+
   terminal.add("q".bytes)
 
   // Read to the end, since it can't end while the terminal's buffer is full.
