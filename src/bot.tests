@@ -9,7 +9,7 @@ pub const ticks_per_press = 5
 pub table answer(pattern: Pattern) -> List<Size> {
   :stripes => [32]
   :heart   => [32, 87]
-  :checks  => [36, 104]
+  :robot   => [36, 104]
   :argyle  => [15, 45, 73]
   :waves   => [44, 78, 85]
   :moth    => [37, 61, 85, 100]

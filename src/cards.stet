@@ -3,8 +3,9 @@ import extra/tui { Frame, Run, Style }
 import ./app { App }
 import ./color { Color }
 import ./game { Loss }
+import ./grub { Grub }
 import ./palette { alarm, dye, grub_green, muted, night, shadow, white }
-import ./pattern { Pattern }
+import ./pattern { Pattern, chart_height }
 
 const plain = white.on(shadow)
 const quiet = muted.on(shadow)
@@ -45,7 +46,7 @@ pub fn draw_rules(edit frame: Frame) {
       + line(" doesn't."),
     line(""),
     line("1. Keep below the vanishing row."),
-    line("2. Nibble out the stitch behind you. Every later color shifts along,"),
+    line("2. Nibble out the stitch that you cover. All the later colors shift,"),
     line("   until the wool in the baby's sweater lines up into a way up."),
     line("3. Stand on the loose end at the hem, and ride the yarn across."),
     line("4. Climb what you made."),
@@ -67,9 +68,10 @@ table explanation(loss: Loss) -> Str {
   :fell      => "You fell off the sweater."
 }
 
-pub fn draw_loss(edit frame: Frame, loss: Loss) {
+// The card keeps clear of the grub, so that the player can see what happened.
+pub fn draw_loss(edit frame: Frame, loss: Loss, grub: Grub) {
   lines = [line(explanation(loss), alarm.on(shadow, bold: true)), line("Enter to try again")]
-  draw_card(edit frame, ending_column, 1, lines)
+  draw_card(edit frame, ending_column, if grub.spot.row > chart_height / 2 { 16 } else { 1 }, lines)
 }
 
 table moth(are_wings_up: Bool) -> [Str; 4] {

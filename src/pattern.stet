@@ -10,14 +10,14 @@ pub const chart_height = 9
 const spare_bites = 2
 
 // `par` is the fewest bites that open a way up the baby's sweater.
-pub table Pattern | title: Str           | new_width: Width | par: Size | ticks_per_stitch: Size {
-  stripes         | "Grandpa's Stripes"  | 8                | 1         | 16
-  heart           | "Mother's Valentine" | 9                | 2         | 14
-  checks          | "The Picnic Checks"  | 7                | 2         | 13
-  argyle          | "Uncle's Argyle"     | 7                | 3         | 12
-  waves           | "The Sailor's Waves" | 8                | 3         | 11
-  moth            | "The Emperor Moth"   | 9                | 4         | 10
-  snow            | "First Snow"         | 7                | 4         | 10
+pub table Pattern | title: Str            | new_width: Width | par: Size | ticks_per_stitch: Size {
+  stripes         | "Grandpa's Stripes"   | 8                | 1         | 16
+  heart           | "Mother's Valentine"  | 9                | 2         | 14
+  robot           | "The Christmas Robot" | 7                | 2         | 13
+  argyle          | "Uncle's Argyle"      | 7                | 3         | 12
+  waves           | "The Sailor's Waves"  | 8                | 3         | 11
+  moth            | "The Emperor Moth"    | 9                | 4         | 10
+  snow            | "First Snow"          | 7                | 4         | 10
 }
 
 pub fn Pattern.new_game(self) -> Game {
@@ -57,7 +57,7 @@ pub fn Pattern.chart(self) -> [Str; chart_height] {
       "pGpnppRRRppnpGp",
       "CCCCCCCCCCCCCCC",
     ]
-    :checks => [
+    :robot => [
       "GGGGGGGGGGGGGGG",
       "wwmmmmwwwmmmmww",
       "CCmmmmCCCmmmmCC",

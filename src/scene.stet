@@ -113,7 +113,12 @@ fn draw_old_sweater(edit frame: Frame, game: Game) {
     spot = sweater.spot_of(index)
     if game.phase is not :waiting and index < game.yarn.pulled + loose_stitches {
       style = alarm.on(dye(color).toward(night, 30), bold: true)
-      old_placement.put(edit frame, spot, ["≈≈≈", "≈≈≈"], style)
+      old_placement.put(
+        edit frame,
+        spot,
+        ["≈≈≈", if color.is_woolly { "≈▒≈" } else { " ≈ " }],
+        style,
+      )
     } else {
       draw_stitch(edit frame, old_placement, spot, color)
     }

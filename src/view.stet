@@ -75,7 +75,7 @@ fn draw(edit frame: Frame, app: App, are_wings_up: Bool) {
   match app.game.phase {
     _ if app.is_paused => draw_rules(edit stage)
     :won => draw_win(edit stage, app, are_wings_up)
-    :lost(loss) => draw_loss(edit stage, loss)
+    :lost(loss) => draw_loss(edit stage, loss, app.game.grub)
     else => {}
   }
 

@@ -73,7 +73,7 @@ test "a grub that stays on the collar is caught" {
   var player = Player.new()
   player.press("a")
   player.wait(12s)
-  expect player.screen().contains("pulled out from under you")
+  expect player.screen().contains("pulled out from under you") and player.cells(2, 5, 8) == ":))"
 }
 
 test "Enter on the loose end swings the grub across, to a close-up that follows it" {
