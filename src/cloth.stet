@@ -51,6 +51,9 @@ pub fn Cloth.index_at(self, spot: Spot) -> Size? {
 pub fn Cloth.color_at(self, spot: Spot) -> Color? { @stitches[try @index_at(spot)] }
 
 pub fn Cloth.is_woolly_at(self, spot: Spot) -> Bool {
+  claim result
+    == (@index_at(spot) is some(index) and @stitches[index] is some(:cream | :gold | :rose))
+
   @color_at(spot) is some(color) and color.is_woolly
 }
 

@@ -71,6 +71,7 @@ pub fn Game.is_full(self) -> Bool { @yarn.bites() >= @rules.appetite }
 // Returns the stitch that a nibble would take now, which is the one that the grub is in front of.
 pub fn Game.mouthful(self) -> Size? {
   claim if result is some(index) { @yarn.has(index) and not @is_full() }
+  claim if result is some(index) { @old_sweater().index_at(@grub.spot) == index }
 
   if @phase is not (:waiting | :fleeing(_)) or @is_full() { return none }
   index = try @old_sweater().index_at(@grub.spot)
@@ -79,6 +80,11 @@ pub fn Game.mouthful(self) -> Size? {
 
 // Returns whether the grub is standing on the old sweater's last stitch.
 pub fn Game.can_ride(self) -> Bool {
+  claim if result {
+    @grub.motion is :standing
+      and @old_sweater().index_at(@grub.underfoot()) == @yarn.stitches.size - 1
+  }
+
   @phase is :waiting | :fleeing(_) and @is_standing_on(@yarn.stitches.size - 1)
 }
 

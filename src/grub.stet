@@ -44,7 +44,11 @@ pub fn Grub.above(spot: Spot, cloth: Cloth) -> Grub {
   grub
 }
 
-pub fn Grub.underfoot(self) -> Spot { @spot.moved(0, -1) }
+pub fn Grub.underfoot(self) -> Spot {
+  claim result.column == @spot.column and result.row == @spot.row - 1
+
+  @spot.moved(0, -1)
+}
 
 pub fn Grub.is_standing(self) -> Bool { @motion is :standing }
 
