@@ -15,16 +15,17 @@ pub const alarm = rgb(255, 84, 72)
 pub const amber = rgb(255, 176, 96)
 pub const grub_green = rgb(150, 240, 90)
 
-// Wool is pale and silk is dark, so that footing can be told without telling hues apart.
+// Wool is pale and silk is dark, so that footing can be told without telling hues apart. The
+// silks are saturated enough not to turn gray on a terminal that has only 256 colors.
 pub table dye(color: Color) -> Rgb {
   :cream => rgb(240, 226, 192)
   :gold  => rgb(244, 190, 72)
   :rose  => rgb(248, 150, 164)
-  :navy  => rgb(34, 50, 104)
+  :navy  => rgb(24, 38, 104)
   :teal  => rgb(16, 88, 100)
-  :plum  => rgb(84, 44, 104)
-  :moss  => rgb(44, 84, 48)
-  :wine  => rgb(112, 32, 48)
+  :plum  => rgb(86, 32, 106)
+  :moss  => rgb(26, 86, 34)
+  :wine  => rgb(110, 24, 36)
 }
 
 pub fn Rgb.toward(self, other: Rgb, percent: Percent) -> Rgb {
