@@ -119,8 +119,4 @@ proof fn split_at(stitches: [Stitch], index: Int) {
   claim if not stitches[index].is_eaten {
     uneaten(stitches) == uneaten(before) + [stitches[index]] + uneaten(after)
   }
-
-  prove stitches == before + [stitches[index]] + after
-  filter_join(before, [stitches[index]], stitch => not stitch.is_eaten)
-  filter_join(before + [stitches[index]], after, stitch => not stitch.is_eaten)
 }
