@@ -14,3 +14,15 @@ SPEC.md is a short brief, so these were decided here:
 5. A bite shifts only the later colors. What's already knitted never changes.
 6. I win only by riding the yarn across and climbing to the top.
 7. Every sweater can be won at a human pace, and none without a bite.
+
+## Other rules
+- A sweater allows two bites more than its par. Nibbling at a hole or at thin air costs nothing.
+- Nothing unravels until the grub first moves or nibbles, and later sweaters unravel faster, or as fast.
+- The grub loses if the stitch that it's standing on is pulled, or if it falls past a hem. In the air it can't be caught.
+- If it's standing on the last stitch when that's pulled, it rides without being asked.
+- It may ride to a sweater that has no way up. The climb has no time limit.
+- It can't leave a sweater by the sides, and ↓ does nothing on the bottom row.
+- Stepping off a ledge is the first of its two moves in the air. ↓ cuts a jump short, and from the top row it only hops.
+- Any sweater can be chosen with n and b, except while an attempt is running.
+- A win at par earns ★, and any other win ☆. Nothing is saved when the program ends.
+- Time stops while the terminal is too small.
