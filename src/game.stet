@@ -52,6 +52,20 @@ pub type Game {
     has_right_footing(@grub, @yarn.new_sweater(@rules.new_width))
   }
   claim if @phase is :won { is_on_collar(@grub, @yarn.new_sweater(@rules.new_width)) }
+  claim every method { @rules == old @rules and may_follow(old @phase, @phase) }
+
+  // A stitch that's been pulled stays pulled, and what's already knitted never changes.
+  claim every method { @yarn.pulled >= old @yarn.pulled }
+  claim every method {
+    knitted = (old @yarn).knitted()
+    @yarn.knitted() >= knitted
+      and @new_sweater().stitches[..knitted] == (old self).new_sweater().stitches[..knitted]
+  }
+
+  // From the start of the ride, the new sweater stays as it was last previewed.
+  claim every method {
+    if old @phase is not (:waiting | :fleeing(_)) { @new_sweater() == (old self).new_sweater() }
+  }
 
 // `colors` is in unraveling order. The grub starts at the end of the collar that goes last.
 pub fn Game.new(colors: [Color], rules: Rules) -> Game {
@@ -89,10 +103,10 @@ pub fn Game.can_ride(self) -> Bool {
 }
 
 pub fn Game.act(edit self, action: Action) {
-  claim @rules == old @rules and may_follow(old @phase, @phase)
   claim if @phase is :holding_on { old @phase is :holding_on or (old self).can_ride() }
 
   // A nibble eats exactly the mouthful, and no other action touches the yarn.
+  claim @yarn.pulled == old @yarn.pulled
   claim if action is :nibble and (old self).mouthful() is some(index) {
     @yarn.stitches == (old @yarn.stitches).with_item_at(index, (old @yarn.stitches)[index].eaten())
   } else {
@@ -117,7 +131,6 @@ pub fn Game.act(edit self, action: Action) {
 }
 
 pub fn Game.tick(edit self) {
-  claim @rules == old @rules and may_follow(old @phase, @phase)
   claim if @phase is :holding_on { old @phase is :holding_on or (old self).can_ride() }
 
   // The climb starts from the very bottom.

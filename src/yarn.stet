@@ -35,7 +35,11 @@ pub fn Yarn.new_index(self, index: Size) -> Size {
 }
 
 // Returns how many of the new sweater's stitches have been knitted.
-pub fn Yarn.knitted(self) -> Size { @new_index(@pulled) }
+pub fn Yarn.knitted(self) -> Size {
+  claim result == @stitches[..@pulled].count(stitch => not stitch.is_eaten)
+
+  @new_index(@pulled)
+}
 
 pub fn Yarn.old_sweater(self, width: Width) -> Cloth {
   claim result.width == width and result.starts_at == :collar
@@ -55,7 +59,7 @@ pub fn Yarn.new_sweater(self, width: Width) -> Cloth {
   claim result.width == width and result.starts_at == :hem
 
   // It's short by one stitch for each bite, and each stitch moves back by the bites before it.
-  claim result.stitches.size == @stitches.size - @bites()
+  claim result.stitches.size == @stitches.size - @bites() and @knitted() <= result.stitches.size
   claim every i in 0..@stitches.size {
     if not @stitches[i].is_eaten {
       result.stitches[i - @stitches[..i].count(stitch => stitch.is_eaten)] == @stitches[i].color
