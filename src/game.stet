@@ -1,7 +1,7 @@
 // One attempt at one sweater. This knows nothing about the screen, and time passes in ticks.
 import ./cloth { Cloth, Spot, Width }
 import ./color { Color }
-import ./grub { Grub, Side, has_right_footing }
+import ./grub { Grub, Side, has_right_footing, keeps_to_its_leap }
 import ./yarn { Yarn }
 
 pub const tick_time = 50ms
@@ -67,6 +67,11 @@ pub type Game {
     if old @phase is not (:waiting | :fleeing(_)) { @new_sweater() == (old self).new_sweater() }
   }
 
+  // Only the ride takes the grub further than a leap.
+  claim every method {
+    keeps_to_its_leap(old @grub, @grub) or (old @phase is :swinging(_) and @phase is :climbing)
+  }
+
 // `colors` is in unraveling order. The grub starts at the end of the collar that goes last.
 pub fn Game.new(colors: [Color], rules: Rules) -> Game {
   claim result.phase is :waiting and result.rules == rules and result.yarn == Yarn.new(colors)
@@ -113,6 +118,11 @@ pub fn Game.act(edit self, action: Action) {
     @yarn == old @yarn
   }
 
+  // Only a step or a drop moves the grub at once, and by one stitch. So it never goes down through
+  // wool unless it's asked to.
+  claim (@grub.spot.column - old @grub.spot.column).abs() <= if action is :step(_) { 1 } else { 0 }
+  claim 0 <= old @grub.spot.row - @grub.spot.row <= if action is :drop { 1 } else { 0 }
+
   if @phase is :waiting { @phase = :fleeing(0) }
   if @phase is not (:fleeing(_) | :climbing) { return }
   sweater = if @phase is :climbing { @new_sweater() } else { @old_sweater() }
@@ -133,8 +143,21 @@ pub fn Game.act(edit self, action: Action) {
 pub fn Game.tick(edit self) {
   claim if @phase is :holding_on { old @phase is :holding_on or (old self).can_ride() }
 
-  // The climb starts from the very bottom.
-  claim if @phase is :climbing and old @phase is not :climbing { @grub.underfoot().row == 0 }
+  // The climb starts on the new sweater's first stitch. Otherwise the grub moves a row at most.
+  claim if @phase is :climbing and old @phase is not :climbing {
+    @grub.underfoot() == Spot { column: @rules.new_width - 1, row: 0 }
+  } else {
+    @grub.spot.column == old @grub.spot.column and (@grub.spot.row - old @grub.spot.row).abs() <= 1
+  }
+
+  // It never falls through wool that's still there.
+  claim if old @phase is :fleeing(_) and @old_sweater().is_woolly_at((old @grub).underfoot()) {
+    @grub.spot.row >= old @grub.spot.row
+  }
+
+  claim if old @phase is :climbing and @new_sweater().is_woolly_at((old @grub).underfoot()) {
+    @grub.spot.row >= old @grub.spot.row
+  }
 
   // Time never changes what the new sweater will be.
   claim @yarn.stitches == old @yarn.stitches

@@ -27,7 +27,30 @@ pub type Grub {
   pub readonly spot: Spot,
   pub readonly facing: Side = :left,
   pub readonly motion: Motion,
-  moves_left: Int = moves_in_air,
+  pub readonly moves_left: Int = moves_in_air,
+}
+  claim 0 <= @moves_left <= 2
+  claim if @motion is :rising(rows, _) { 1 <= rows <= 2 }
+  claim every method { keeps_to_its_leap(old self, self) }
+
+// Returns the highest row that the grub could be in before it next lands.
+pub spec fn Grub.peak(self) -> Int {
+  match @motion {
+    :standing => @spot.row + 2
+    :rising(rows, _) => @spot.row + rows
+    :falling(_) => @spot.row
+  }
+}
+
+// Only a landing gives the grub more height or more moves. So from one foothold to the next, it
+// gets no more than two rows up and two columns across, however many moves that takes.
+pub spec fn keeps_to_its_leap(before: Grub, after: Grub) -> Bool {
+  moves_left = before.moves_left - (after.spot.column - before.spot.column).abs()
+  if after.motion is :standing {
+    after.spot.row <= before.peak() and moves_left >= 0
+  } else {
+    after.peak() <= before.peak() and after.moves_left <= moves_left
+  }
 }
 
 // Unless it's on its way up, the grub is standing exactly when the color below it is woolly.
@@ -55,7 +78,12 @@ pub fn Grub.is_standing(self) -> Bool { @motion is :standing }
 pub fn Grub.has_fallen_off(self) -> Bool { @spot.row < 0 }
 
 pub fn Grub.step(edit self, side: Side, cloth: Cloth) {
-  claim has_right_footing(self, cloth)
+  claim has_right_footing(self, cloth) and @spot.row == old @spot.row
+
+  // It moves one column, unless it's out of moves or at the side of the cloth.
+  spec wanted = (old @spot).column + if side == :left { -1 } else { 1 }
+  claim @spot.column
+    == if old @moves_left > 0 and 0 <= wanted < cloth.width { wanted } else { old @spot.column }
 
   @facing = side
   next = @spot.moved(side.step, 0)
@@ -68,7 +96,12 @@ pub fn Grub.step(edit self, side: Side, cloth: Cloth) {
 }
 
 pub fn Grub.jump(edit self, cloth: Cloth) {
-  claim has_right_footing(self, cloth)
+  claim has_right_footing(self, cloth) and @spot == old @spot
+  claim if old @motion is :standing {
+    @motion is :rising(_, _)
+  } else {
+    @motion == old @motion or @motion is :standing
+  }
 
   // From the collar it only hops, since it would leave the screen and there's nothing up there.
   rows = if @spot.row < cloth.height() { jump_height } else { 1 }
@@ -79,7 +112,10 @@ pub fn Grub.jump(edit self, cloth: Cloth) {
 // Slips down through the wool underfoot, or cuts a jump short. It won't let go of the hem, so that
 // one press too many doesn't lose the game.
 pub fn Grub.drop(edit self, cloth: Cloth) {
-  claim has_right_footing(self, cloth)
+  claim has_right_footing(self, cloth) and @motion is not :rising(_, _)
+  claim @spot.column == old @spot.column
+  claim @spot.row
+    == old @spot.row - if old @motion is :standing and old @spot.row > 1 { 1 } else { 0 }
 
   if not @is_standing() {
     @motion = :falling(1)
@@ -98,7 +134,8 @@ pub fn Grub.tick(edit self, cloth: Cloth) {
     @spot.row >= (old @spot).row
   }
 
-  claim @spot.row >= (old @spot).row - 1 and @spot.column == (old @spot).column
+  claim (@spot.row - old @spot.row).abs() <= 1 and @spot.column == old @spot.column
+  claim if old @motion is :standing { @spot == old @spot }
 
   match @motion {
     :standing => {}

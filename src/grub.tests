@@ -68,3 +68,23 @@ test "it jumps no more than a row above the collar" {
     expect grub.spot.row <= 3
   }
 }
+
+test "no key keeps it in the air for longer" {
+  key = each(".", "^", "<", "v")
+  cloth = cloth_of(["n", "n", "C"])
+  var grub = Grub.above(Spot { column: 0, row: 0 }, cloth), ticks = 0
+  grub.jump(cloth)
+  while not grub.is_standing() and ticks < 100 {
+    grub.tick(cloth)
+    ticks += 1
+    if grub.is_standing() { break }
+    match key {
+      "^" => grub.jump(cloth)
+      "<" => grub.step(:left, cloth)
+      "v" => grub.drop(cloth)
+      else => {}
+    }
+  }
+
+  expect ticks == if key == "v" { 2 } else { 17 }
+}
