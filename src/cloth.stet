@@ -17,7 +17,12 @@ pub type Edge = collar | hem
 // right, as a knitter does, and the last row may be short.
 pub data Cloth { stitches: List<Color?>, width: Width, starts_at: Edge }
 
-pub fn Cloth.height(self) -> Size { @stitches.size.ceil_div(@width) }
+pub fn Cloth.height(self) -> Size {
+  // Every stitch fits, and no row is empty.
+  claim (result - 1) * @width < @stitches.size <= result * @width
+
+  @stitches.size.ceil_div(@width)
+}
 
 // Returns which way the yarn runs in this row: -1 for leftward, and 1 for rightward.
 pub fn Cloth.direction(self, row: Int) -> Int {

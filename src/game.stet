@@ -67,6 +67,11 @@ pub type Game {
     if old @phase is not (:waiting | :fleeing(_)) { @new_sweater() == (old self).new_sweater() }
   }
 
+  // An ending is final.
+  claim every method {
+    if old @phase is :won | :lost(_) { self == old self }
+  }
+
   // Only the ride takes the grub further than a leap.
   claim every method {
     keeps_to_its_leap(old @grub, @grub) or (old @phase is :swinging(_) and @phase is :climbing)
@@ -89,8 +94,14 @@ pub fn Game.is_full(self) -> Bool { @yarn.bites() >= @rules.appetite }
 
 // Returns the stitch that a nibble would take now, which is the one that the grub is in front of.
 pub fn Game.mouthful(self) -> Size? {
-  claim if result is some(index) { @yarn.has(index) and not @is_full() }
-  claim if result is some(index) { @old_sweater().index_at(@grub.spot) == index }
+  claim if result is some(index) {
+    @yarn.has(index) and @old_sweater().index_at(@grub.spot) == index
+  }
+
+  claim (result is not none)
+    == (@phase is :waiting | :fleeing(_)
+      and @yarn.bites() < @rules.appetite
+      and @old_sweater().color_at(@grub.spot) is not none)
 
   if @phase is not (:waiting | :fleeing(_)) or @is_full() { return none }
   index = try @old_sweater().index_at(@grub.spot)
@@ -99,16 +110,24 @@ pub fn Game.mouthful(self) -> Size? {
 
 // Returns whether the grub is standing on the old sweater's last stitch.
 pub fn Game.can_ride(self) -> Bool {
-  claim if result {
-    @grub.motion is :standing
-      and @old_sweater().index_at(@grub.underfoot()) == @yarn.stitches.size - 1
-  }
+  claim result
+    == (@phase is :waiting | :fleeing(_)
+      and @grub.motion is :standing
+      and @old_sweater().index_at(@grub.underfoot()) == @yarn.stitches.size - 1)
 
   @phase is :waiting | :fleeing(_) and @is_standing_on(@yarn.stitches.size - 1)
 }
 
 pub fn Game.act(edit self, action: Action) {
-  claim if @phase is :holding_on { old @phase is :holding_on or (old self).can_ride() }
+  claim (@phase is :holding_on)
+    == (old @phase is :holding_on or (action is :ride and (old self).can_ride()))
+  claim if old @phase is :climbing { (@phase is :won) == is_on_collar(@grub, @new_sweater()) }
+
+  // No action loses the game, or holds up or hurries the next pull.
+  claim if @phase is :lost(_) { old @phase is :lost(_) }
+  claim if @phase is :fleeing(ticks) {
+    old @phase == @phase or (old @phase is :waiting and ticks == 0)
+  }
 
   // A nibble eats exactly the mouthful, and no other action touches the yarn.
   claim @yarn.pulled == old @yarn.pulled
@@ -161,6 +180,42 @@ pub fn Game.tick(edit self) {
 
   // Time never changes what the new sweater will be.
   claim @yarn.stitches == old @yarn.stitches
+
+  // Nothing happens before the first action, and then the stitches go one by one at a steady pace.
+  claim if old @phase is :waiting { self == old self }
+  claim if old @phase is :fleeing(ticks) and not (old @yarn).is_unraveled() {
+    is_due = ticks + 1 >= @rules.ticks_per_stitch
+    @yarn.pulled == old @yarn.pulled + (if is_due { 1 } else { 0 })
+      and if @phase is :fleeing(next) {
+        next == if is_due { 0 } else { ticks + 1 }
+      }
+  }
+
+  // The grub is caught just when the stitch that it stands on is pulled, and the last stitch takes
+  // it for the ride instead. The only other way to lose is to fall past a hem.
+  claim if old @phase is :fleeing(_) {
+    is_caught = @yarn.pulled > old @yarn.pulled
+      and old @grub.motion is :standing
+      and (old self).old_sweater().index_at((old @grub).underfoot()) == old @yarn.pulled
+    if is_caught {
+      @phase == if @yarn.pulled == @yarn.stitches.size { :holding_on } else { :lost(:unraveled) }
+    } else if @grub.spot.row < 0 {
+      @phase == :lost(:fell)
+    } else {
+      @phase is :fleeing(_)
+    }
+  }
+
+  claim if old @phase is :climbing {
+    @phase
+      == if is_on_collar(@grub, @new_sweater()) {
+        :won
+      } else if @grub.spot.row < 0 {
+        :lost(:fell)
+      } else {
+        :climbing
+      }
+  }
 
   match @phase {
     :waiting | :won | :lost(_) => {}
