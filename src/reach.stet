@@ -8,9 +8,17 @@ pub data Reach { footholds: Set<Spot>, rows_climbed: Int, rows: Size }
 
 pub fn Reach.of(sweater: Cloth) -> Reach {
   var footholds = Set<Spot>()
-  var unexplored = [landing(sweater)].filter(spot => sweater.is_woolly_at(spot))
-  var rows_climbed = 0
-  footholds.extend(unexplored)
+  var unexplored = List<Spot>(), rows_climbed = 0
+
+  // Even if it lands on silk, the grub has its moves in the air.
+  for columns in 0..=moves_in_air {
+    to = landing(sweater).moved(-columns, 0)
+    if sweater.is_woolly_at(to) {
+      footholds.add(to)
+      unexplored.push(to)
+    }
+  }
+
   while unexplored.pop() is some(from) {
     rows_climbed = max(rows_climbed, from.row + 1)
 

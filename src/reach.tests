@@ -14,8 +14,9 @@ test "the way up may lead down first" {
   expect Reach.of(cloth_of(chart)).is_climbable()
 }
 
-test "nothing is in reach if the grub lands on silk" {
-  reach = Reach.of(cloth_of(["CC", "Cn"]))
+test "a grub that lands on silk can only save itself on wool within two columns" {
+  expect Reach.of(cloth_of(["CCCC", "nCnn"])).is_climbable()
+  reach = Reach.of(cloth_of(["CCCC", "Cnnn"]))
   expect reach.footholds.is_empty() and not reach.is_climbable()
 }
 
@@ -47,8 +48,10 @@ fn explore(sweater: Cloth) -> Set<Spot> {
 
 test "the footholds are exactly those that the grub can get to" {
   var rng = random.new(each(0..300))
+  is_landing_woolly = each(true, false)
   stitches = List.filled_by(rng.between(1, 140), index => {
-    some(if index == 0 or rng.chance(0.25) { Color.gold } else { Color.navy })
+    is_woolly = if index == 0 { is_landing_woolly } else { rng.chance(0.25) }
+    some(if is_woolly { Color.gold } else { Color.navy })
   })
 
   sweater = Cloth { stitches, width: rng.between(1, 10), starts_at: :hem }
