@@ -2,6 +2,7 @@
 import ./cloth { Cloth, Spot, Width }
 import ./color { Color }
 import ./grub { Grub, Side, has_right_footing, keeps_to_its_leap }
+import ./reach { has_every_foothold, is_confined }
 import ./yarn { Yarn }
 
 pub const tick_time = 50ms
@@ -51,7 +52,18 @@ pub type Game {
   claim if @phase is :climbing | :won {
     has_right_footing(@grub, @yarn.new_sweater(@rules.new_width))
   }
-  claim if @phase is :won { is_on_collar(@grub, @yarn.new_sweater(@rules.new_width)) }
+  claim if @phase is :won {
+    @grub.motion is :standing and @grub.spot.row == @yarn.new_sweater(@rules.new_width).height()
+  }
+
+  // The climb never gets to any wool but what the preview finds (see a_win_needs_an_open_way).
+  claim if @phase is :climbing | :won {
+    sweater = @yarn.new_sweater(@rules.new_width)
+    every footholds: Set<Spot> {
+      if has_every_foothold(footholds, sweater) { is_confined(@grub, footholds, sweater) }
+    }
+  }
+
   claim every method { @rules == old @rules and may_follow(old @phase, @phase) }
 
   // A stitch that's been pulled stays pulled, and what's already knitted never changes.

@@ -1,17 +1,32 @@
 // Works out how far a sweater can be climbed, so that the preview can show it.
 import ./cloth { Cloth, Spot }
-import ./game { landing }
-import ./grub { jump_height, moves_in_air }
+import ./game { Game, landing }
+import ./grub { Grub, jump_height, moves_in_air }
 
 // `footholds` are the woolly stitches that the grub can get to after it lands.
 pub data Reach { footholds: Set<Spot>, rows_climbed: Int, rows: Size }
 
 pub fn Reach.of(sweater: Cloth) -> Reach {
+  claim has_every_foothold(result.footholds, sweater) and result.rows == sweater.height()
+  claim every spot in result.footholds {
+    sweater.is_woolly_at(spot) and spot.row < result.rows_climbed
+  }
+
+  claim result.rows_climbed <= result.rows
+
   var footholds = Set<Spot>()
   var unexplored = List<Spot>(), rows_climbed = 0
 
   // Even if it lands on silk, the grub has its moves in the air.
-  for columns in 0..=moves_in_air {
+  for columns in 0..moves_in_air + 1 {
+    invariant every spot in footholds { sweater.is_woolly_at(spot) and unexplored.has(spot) }
+    invariant every spot in unexplored { footholds.has(spot) }
+    invariant every spot: Spot {
+      if sweater.is_woolly_at(spot) and spot.row == 0 and spot.column >= sweater.width - columns {
+        footholds.has(spot)
+      }
+    }
+
     to = landing(sweater).moved(-columns, 0)
     if sweater.is_woolly_at(to) {
       footholds.add(to)
@@ -20,11 +35,42 @@ pub fn Reach.of(sweater: Cloth) -> Reach {
   }
 
   while unexplored.pop() is some(from) {
+    invariant has_landing(footholds, sweater) and rows_climbed <= sweater.height()
+    invariant every spot in unexplored { footholds.has(spot) }
+    invariant every spot in footholds { sweater.is_woolly_at(spot) }
+    invariant every spot in footholds {
+      unexplored.has(spot) or is_explored(spot, footholds, rows_climbed, sweater)
+    }
+
     rows_climbed = max(rows_climbed, from.row + 1)
 
     // Nothing blocks a jump, and the grub can drop through any wool that's in the way of a fall.
-    for row in 0..=from.row + jump_height {
-      for column in from.column - moves_in_air..=from.column + moves_in_air {
+    for row in 0..from.row + jump_height + 1 {
+      invariant every spot in footholds {
+        spot == from or unexplored.has(spot) or is_explored(spot, footholds, rows_climbed, sweater)
+      }
+
+      invariant every spot: Spot {
+        if sweater.is_woolly_at(spot) and is_leap(from, spot) and spot.row < row {
+          footholds.has(spot)
+        }
+      }
+
+      for column in from.column - moves_in_air..from.column + moves_in_air + 1 {
+        invariant every spot in footholds {
+          spot == from
+            or unexplored.has(spot)
+            or is_explored(spot, footholds, rows_climbed, sweater)
+        }
+
+        invariant every spot: Spot {
+          if sweater.is_woolly_at(spot)
+              and is_leap(from, spot)
+              and (spot.row < row or (spot.row == row and spot.column < column)) {
+            footholds.has(spot)
+          }
+        }
+
         to = Spot { column, row }
         if sweater.is_woolly_at(to) and not footholds.has(to) {
           footholds.add(to)
@@ -38,3 +84,55 @@ pub fn Reach.of(sweater: Cloth) -> Reach {
 }
 
 pub fn Reach.is_climbable(self) -> Bool { @rows_climbed == @rows }
+
+// When the preview says that the grub is stuck, it is. It never stands on wool that's shown as out
+// of reach, and it can't win.
+pub proof fn a_win_needs_an_open_way(game: Game) {
+  require game.phase is :climbing | :won
+  claim if Reach.of(game.new_sweater()) returns reach and game.grub.motion is :standing {
+    reach.footholds.has(game.grub.underfoot())
+  }
+
+  claim if Reach.of(game.new_sweater()) returns reach and game.phase is :won {
+    reach.is_climbable()
+  }
+}
+
+spec fn is_leap(from: Spot, to: Spot) -> Bool {
+  to.row <= from.row + 2 and (to.column - from.column).abs() <= 2
+}
+
+spec fn has_every_leap(footholds: Set<Spot>, from: Spot, sweater: Cloth) -> Bool {
+  every to: Spot {
+    if sweater.is_woolly_at(to) and is_leap(from, to) { footholds.has(to) }
+  }
+}
+
+spec fn has_landing(footholds: Set<Spot>, sweater: Cloth) -> Bool {
+  every to: Spot {
+    if sweater.is_woolly_at(to) and to.row == 0 and to.column >= sweater.width - 3 {
+      footholds.has(to)
+    }
+  }
+}
+
+// They include the wool where the ride ends, and no leap leads from them to any other wool.
+pub spec fn has_every_foothold(footholds: Set<Spot>, sweater: Cloth) -> Bool {
+  has_landing(footholds, sweater)
+    and every from in footholds { has_every_leap(footholds, from, sweater) }
+}
+
+// They include all the wool that the grub could land on next.
+pub spec fn is_confined(grub: Grub, footholds: Set<Spot>, sweater: Cloth) -> Bool {
+  every to: Spot {
+    if sweater.is_woolly_at(to)
+        and to.row < grub.peak()
+        and (to.column - grub.spot.column).abs() <= grub.moves_left {
+      footholds.has(to)
+    }
+  }
+}
+
+spec fn is_explored(spot: Spot, footholds: Set<Spot>, rows_climbed: Int, sweater: Cloth) -> Bool {
+  spot.row < rows_climbed and has_every_leap(footholds, spot, sweater)
+}
