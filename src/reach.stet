@@ -14,73 +14,59 @@ pub fn Reach.of(sweater: Cloth) -> Reach {
 
   claim result.rows_climbed <= result.rows
 
-  var footholds = Set<Spot>()
-  var unexplored = List<Spot>(), rows_climbed = 0
-
   // Even if it lands on silk, the grub has its moves in the air.
-  for columns in 0..moves_in_air + 1 {
-    invariant every spot in footholds { sweater.is_woolly_at(spot) and unexplored.has(spot) }
-    invariant every spot in unexplored { footholds.has(spot) }
-    invariant every spot: Spot {
-      if sweater.is_woolly_at(spot) and spot.row == 0 and spot.column >= sweater.width - columns {
-        footholds.has(spot)
-      }
-    }
-
-    to = landing(sweater).moved(-columns, 0)
-    if sweater.is_woolly_at(to) {
-      footholds.add(to)
-      unexplored.push(to)
-    }
-  }
-
+  var unexplored = wool_at_or_below(landing(sweater), sweater)
+  var footholds = Set.of(unexplored), rows_climbed = 0
   while unexplored.pop() is some(from) {
     invariant has_landing(footholds, sweater) and rows_climbed <= sweater.height()
     invariant every spot in unexplored { footholds.has(spot) }
     invariant every spot in footholds { sweater.is_woolly_at(spot) }
     invariant every spot in footholds {
-      unexplored.has(spot) or is_explored(spot, footholds, rows_climbed, sweater)
+      unexplored.has(spot) or (spot.row < rows_climbed and has_every_leap(footholds, spot, sweater))
     }
 
     rows_climbed = max(rows_climbed, from.row + 1)
 
     // Nothing blocks a jump, and the grub can drop through any wool that's in the way of a fall.
-    for row in 0..from.row + jump_height + 1 {
-      invariant every spot in footholds {
-        spot == from or unexplored.has(spot) or is_explored(spot, footholds, rows_climbed, sweater)
-      }
-
-      invariant every spot: Spot {
-        if sweater.is_woolly_at(spot) and is_leap(from, spot) and spot.row < row {
-          footholds.has(spot)
-        }
-      }
-
-      for column in from.column - moves_in_air..from.column + moves_in_air + 1 {
-        invariant every spot in footholds {
-          spot == from
-            or unexplored.has(spot)
-            or is_explored(spot, footholds, rows_climbed, sweater)
-        }
-
-        invariant every spot: Spot {
-          if sweater.is_woolly_at(spot)
-              and is_leap(from, spot)
-              and (spot.row < row or (spot.row == row and spot.column < column)) {
-            footholds.has(spot)
-          }
-        }
-
-        to = Spot { column, row }
-        if sweater.is_woolly_at(to) and not footholds.has(to) {
-          footholds.add(to)
-          unexplored.push(to)
-        }
-      }
-    }
+    found =
+      wool_at_or_below(from.moved(0, jump_height), sweater).filter(to => not footholds.has(to))
+    footholds.extend(found)
+    unexplored.extend(found)
   }
 
   Reach { footholds, rows_climbed, rows: sweater.height() }
+}
+
+// Returns the wool that a grub could steer to as it falls from just above this spot.
+fn wool_at_or_below(top: Spot, sweater: Cloth) -> List<Spot> {
+  claim every spot: Spot {
+    result.has(spot) == (sweater.is_woolly_at(spot) and is_at_or_below(top, spot))
+  }
+
+  var wool = List<Spot>()
+  for row in 0..top.row + 1 {
+    invariant every spot: Spot {
+      wool.has(spot)
+        == (sweater.is_woolly_at(spot) and is_at_or_below(top, spot) and spot.row < row)
+    }
+
+    for column in top.column - moves_in_air..top.column + moves_in_air + 1 {
+      invariant every spot: Spot {
+        wool.has(spot)
+          == (sweater.is_woolly_at(spot)
+            and is_at_or_below(top, spot)
+            and (spot.row, spot.column) < (row, column))
+      }
+
+      if sweater.is_woolly_at(Spot { column, row }) { wool.push(Spot { column, row }) }
+    }
+  }
+
+  wool
+}
+
+spec fn is_at_or_below(top: Spot, spot: Spot) -> Bool {
+  spot.row <= top.row and (spot.column - top.column).abs() <= 2
 }
 
 pub fn Reach.is_climbable(self) -> Bool { @rows_climbed == @rows }
@@ -131,8 +117,4 @@ pub spec fn is_confined(grub: Grub, footholds: Set<Spot>, sweater: Cloth) -> Boo
       footholds.has(to)
     }
   }
-}
-
-spec fn is_explored(spot: Spot, footholds: Set<Spot>, rows_climbed: Int, sweater: Cloth) -> Bool {
-  spot.row < rows_climbed and has_every_leap(footholds, spot, sweater)
 }
