@@ -20,7 +20,16 @@ pub table Pattern | title: Str            | new_width: Width | par: Size | ticks
   snow            | "First Snow"          | 7                | 4         | 10
 }
 
+pub proof fn later_sweaters_are_no_slower(earlier: Pattern, later: Pattern) {
+  require Int(earlier) < Int(later)
+  claim later.ticks_per_stitch <= earlier.ticks_per_stitch
+}
+
 pub fn Pattern.new_game(self) -> Game {
+  claim result.phase is :waiting and result.rules.appetite == @par + 2
+  claim result.rules.ticks_per_stitch == @ticks_per_stitch
+  claim result.rules.new_width == @new_width and @new_width < result.rules.old_width
+
   rules = Rules {
     old_width: chart_width,
     new_width: @new_width,

@@ -1,4 +1,5 @@
 import ./bot
+import ./game { tick_time }
 import ./reach { Reach }
 import ./yarn { Yarn }
 
@@ -37,6 +38,7 @@ test "par is the fewest bites that open a way up, and it's never 0" {
 
 test "every sweater can be won at par, at four key presses a second" {
   pattern = each(Pattern.all)
+  expect tick_time * bot.ticks_per_press == 250ms
   expect bot.answer(pattern).size == pattern.par
   expect bot.play(pattern.new_game(), bot.answer(pattern)) is not none
 }

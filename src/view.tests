@@ -78,6 +78,23 @@ test "a grub that stays on the collar is caught" {
   expect player.screen().contains("pulled out from under you") and player.cells(2, 5, 8) == ":))"
 }
 
+test "each sweater unravels at least as fast as the one before, and the last faster than the first" {
+  var player = Player.new(), times = List<Duration>()
+  for _ in Pattern.all {
+    var time = 0s
+    player.press("a")
+    while player.app.game.yarn.pulled < 5 and time < 10s {
+      player.wait(tick_time)
+      time += tick_time
+    }
+
+    times.push(time)
+    player.press("rn")
+  }
+
+  expect times.reversed().is_sorted() and times[times.size - 1] < times[0] < 10s
+}
+
 test "Enter on the loose end swings the grub across, to a close-up that follows it" {
   var player = Player.new()
   for _ in 0..3 {
