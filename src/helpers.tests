@@ -1,5 +1,6 @@
 // Helpers that several modules' tests share.
-import ./cloth { Cloth, Spot, unravel_chart }
+import ./cloth { Cloth, Spot, Width, unravel_chart }
+import ./color { Color }
 
 pub fn cloth_of(chart: [Str]) -> Cloth {
   Cloth {
@@ -21,6 +22,22 @@ pub fn chart_of(cloth: Cloth) -> List<Text> {
     }
 
     chart.push(line)
+  }
+
+  chart
+}
+
+// Knits by hand: fills a row, and turns around for the next.
+pub fn knit_by_hand(colors: [Color], width: Width) -> List<Text> {
+  var chart = List<Text>(), is_leftward = true
+  for row in colors.chunks(width) {
+    var line = ""
+    for color in row {
+      line.insert(if is_leftward { 0 } else { line.size }, "{color.letter}")
+    }
+
+    chart.insert(0, if is_leftward { line.pad_start(width) } else { line.pad_end(width) })
+    is_leftward = not is_leftward
   }
 
   chart

@@ -1,39 +1,5 @@
-// A Session runs the view with no terminal.
-import random
 import ./pattern { Pattern }
-
-type Player { app: App, session: ui.Session }
-
-// Starts at the first sweater, with the rules put away.
-fn Player.new() -> Player {
-  var player = Player { app: App.new(), session: ui.Session.new((80, 24)) }
-  player.press("\r")
-  player
-}
-
-fn Player.screen(edit self) -> Text {
-  frame = @session.render((edit provider) => with ui.View = edit provider { show(edit @app) })
-  frame.text()
-}
-
-fn Player.wait(edit self, time: Duration) {
-  for _ in 0..time.ms() / tick_time.ms() {
-    @session.advance(tick_time)
-    _ = @screen()
-  }
-}
-
-fn Player.press(edit self, keys: Str) {
-  @session.send_keys(keys)
-  _ = @screen()
-}
-
-// Returns these columns of one row of the screen.
-fn Player.cells(edit self, row: Size, from: Size, to: Size) -> Text {
-  var cells = ""
-  for char in @screen().lines()[row].char_list()[from..to] { cells.push_char(char) }
-  cells
-}
+import ./player { Player }
 
 test "the screen shows both sweaters, with wool and silk in different textures" {
   var player = Player.new()
@@ -157,48 +123,4 @@ test "the game stops while the terminal is too small" {
   player.session.resize((120, 40))
   player.wait(1s)
   expect player.cells(8, 21, 24) == "1/7" and player.app.game.yarn.pulled == 1
-}
-
-// Works out from the chart and the holes alone which of the baby's stitches are wool, hem first.
-fn expected_wool(app: App) -> List<List<Bool>> {
-  var yarn = List<Bool>(), index = 0
-  for number, line in app.pattern.chart() {
-    for letter in if number % 2 == 0 { line.char_list().reversed() } else { line.char_list() } {
-      if not app.game.yarn.stitches[index].is_eaten { yarn.push(letter is 'A'..='Z') }
-      index += 1
-    }
-  }
-
-  var rows = List<List<Bool>>()
-  for stitches in yarn.chunks(app.pattern.new_width) {
-    var row = copy stitches
-    row.grow_to(app.pattern.new_width, false)
-    rows.push(if rows.size % 2 == 0 { row.reversed() } else { row })
-  }
-
-  rows
-}
-
-test "whatever is pressed, the preview on the screen has the wool that the bites leave" {
-  sweater = each(0..Pattern.all.size)
-  var rng = random.new(sweater), player = Player.new(), most_bites = 0
-  player.press("n".repeat(sweater))
-  for _ in 0..150 {
-    player.press(["a", "d", "d", "w", "s", " ", " ", "\r"][rng.below(8)])
-    player.wait(tick_time * rng.below(5))
-    if player.app.game.phase is :lost(_) { player.press("r") }
-    most_bites = max(most_bites, player.app.game.yarn.bites())
-
-    // The yarn passes over the preview in the swing, and the grub does in the climb.
-    if player.app.game.phase is :swinging(_) | :climbing | :won { player.press("r") }
-    lines = player.screen().lines().map(line => line.pad_end(200).char_list())
-    for row, stitches in expected_wool(player.app) {
-      for column, is_woolly in stitches {
-        mark = lines[20 - row][69 - stitches.size + 2 * column]
-        expect mark == '<' or (mark is '▓' | '░') == is_woolly
-      }
-    }
-  }
-
-  expect most_bites >= 2
 }

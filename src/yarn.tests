@@ -1,5 +1,5 @@
 import ./cloth { unravel_chart }
-import ./helpers { chart_of }
+import ./helpers { chart_of, knit_by_hand }
 
 fn sample() -> Yarn { Yarn.new(unravel_chart(["CCCC", "nGtp", "wmRn"])) }
 
@@ -24,22 +24,6 @@ test "a pulled stitch leaves the old sweater, and is knitted unless it was eaten
 }
 
 type SmallWidth = Int where 1 <= it <= 5
-
-// Knits by hand: fills a row, and turns around for the next.
-fn knit_by_hand(colors: [Color], width: SmallWidth) -> List<Text> {
-  var chart = List<Text>(), is_leftward = true
-  for row in colors.chunks(width) {
-    var line = ""
-    for color in row {
-      line.insert(if is_leftward { 0 } else { line.size }, "{color.letter}")
-    }
-
-    chart.insert(0, if is_leftward { line.pad_start(width) } else { line.pad_end(width) })
-    is_leftward = not is_leftward
-  }
-
-  chart
-}
 
 test "the new sweater is what a knitter would make of the leftovers" (
   meal: List<(Color, Bool)>,

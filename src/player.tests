@@ -1,0 +1,40 @@
+// Plays the game through its real view, which a Session runs with no terminal.
+import extra/term_ui as ui
+import extra/tui { Frame }
+import ./app { App }
+import ./game { tick_time }
+import ./view { show }
+
+pub data Player { app: App, session: ui.Session }
+
+// Starts at the first sweater, with the rules put away.
+pub fn Player.new() -> Player {
+  var player = Player { app: App.new(), session: ui.Session.new((80, 24)) }
+  player.press("\r")
+  player
+}
+
+pub fn Player.frame(edit self) -> Frame {
+  @session.render((edit provider) => with ui.View = edit provider { show(edit @app) })
+}
+
+pub fn Player.screen(edit self) -> Text { @frame().text() }
+
+pub fn Player.wait(edit self, time: Duration) {
+  for _ in 0..time.ms() / tick_time.ms() {
+    @session.advance(tick_time)
+    _ = @frame()
+  }
+}
+
+pub fn Player.press(edit self, keys: Str) {
+  @session.send_keys(keys)
+  _ = @frame()
+}
+
+// Returns these columns of one row of the screen.
+pub fn Player.cells(edit self, row: Size, from: Size, to: Size) -> Text {
+  var cells = ""
+  for char in @screen().lines()[row].char_list()[from..to] { cells.push_char(char) }
+  cells
+}

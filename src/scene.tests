@@ -1,0 +1,101 @@
+// Plays through the real view, and compares the sweaters on the screen with ones worked out by
+// hand.
+import random
+import ./app { App }
+import ./game { tick_time }
+import ./helpers { knit_by_hand }
+import ./pattern { Pattern }
+import ./player { Player }
+import ./screen { Area, Screen }
+
+// Returns how far along the yarn a spot of the old sweater is.
+fn along_yarn(column: Int, row: Int) -> Int {
+  15 * (8 - row) + if row % 2 == 0 { 14 - column } else { column }
+}
+
+// Returns the pattern's chart, with a space for each stitch that's been pulled or eaten.
+fn old_chart(app: App) -> List<Text> {
+  var chart = List<Text>()
+  for number, line in app.pattern.chart() {
+    var left = ""
+    for column, letter in line.char_list() {
+      index = along_yarn(column, 8 - number)
+      is_gone = index < app.game.yarn.pulled or app.game.yarn.stitches[index].is_eaten
+      left.push_char(if is_gone { ' ' } else { letter })
+    }
+
+    chart.push(left)
+  }
+
+  chart
+}
+
+// Knits the pattern's chart again without the eaten stitches, under blank rows up to `height`.
+fn new_chart(app: App, height: Size) -> List<Text> {
+  var colors = List<Color>(), index = 0
+  for number, line in app.pattern.chart() {
+    for letter in if number % 2 == 0 { line.char_list().reversed() } else { line.char_list() } {
+      if not app.game.yarn.stitches[index].is_eaten {
+        colors.push(Color.from_letter(letter) else panic("a chart has an unknown letter"))
+      }
+
+      index += 1
+    }
+  }
+
+  chart = knit_by_hand(colors, app.pattern.new_width)
+  List.filled(height - chart.size, " ".repeat(app.pattern.new_width)) + chart
+}
+
+fn check_old_sweater(screen: Screen, app: App) {
+  area = Area { left: 5, bottom: 20, width: 15, height: 9, columns: 3, rows: 2 }
+  expect screen.chart(area) == old_chart(app)
+
+  // A hop from the collar takes the grub up into the heading.
+  if app.game.grub.spot.row <= 9 {
+    expect screen.grubs(Area { ..area, height: 10 }) == [app.game.grub.spot]
+  }
+}
+
+fn preview_area(app: App) -> Area {
+  width = app.pattern.new_width
+  Area { left: 68 - width, bottom: 20, width, height: 20, columns: 2, rows: 1 }
+}
+
+fn check_preview(screen: Screen, app: App) {
+  area = preview_area(app)
+  shown = screen.chart(area)
+  var expected = new_chart(app, area.height)
+  expect shown.sum(line => line.count("@")) <= 1
+  for number, line in shown {
+    if line.find('@') is some(column) { expected[number] = covered(expected[number], column) }
+  }
+
+  expect shown == expected
+}
+
+fn covered(line: Str, column: Size) -> Text { "{line[..column]}@{line[column + 1..]}" }
+
+// The cards for an ending hide the left of the screen, and the swing passes over the preview.
+fn check_screen(edit player: Player) {
+  screen = Screen.of(player.frame())
+  phase = player.app.game.phase
+  if phase is not :swinging(_) { check_preview(screen, player.app) }
+  if phase is :waiting | :fleeing(_) | :holding_on { check_old_sweater(screen, player.app) }
+}
+
+test "whatever is pressed, the screen has the colors that the bites leave" {
+  sweater = each(0..Pattern.all.size)
+  var rng = random.new(sweater), player = Player.new(), most_bites = 0
+  player.press("n".repeat(sweater))
+  for _ in 0..150 {
+    player.press(["a", "d", "d", "w", "s", " ", " ", "\r"][rng.below(8)])
+    check_screen(edit player)
+    player.wait(tick_time * rng.below(5))
+    check_screen(edit player)
+    most_bites = max(most_bites, player.app.game.yarn.bites())
+    if player.app.game.phase is :lost(_) | :climbing { player.press("r") }
+  }
+
+  expect most_bites >= 2
+}

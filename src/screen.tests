@@ -1,0 +1,114 @@
+// Reads the sweaters off a frame as a player would, by their colors and textures.
+import extra/tui
+import ./cloth { Spot }
+import ./color { Color }
+import ./palette { Rgb, dye, grub_green, night, white }
+
+data Cell { mark: Char, style: tui.Style }
+
+pub type Screen { rows: List<List<Cell>> }
+
+// A sweater's part of the screen. `width` and `height` count stitches, of which each takes
+// `columns` by `rows` cells.
+pub data Area { left: Int, bottom: Int, width: Size, height: Size, columns: Size, rows: Size }
+
+pub fn Screen.of(frame: tui.Frame) -> Screen {
+  rows = frame.runs().map(runs => {
+    runs.flat_map(run => run.text.char_list().map(mark => Cell { mark, style: run.style }))
+  })
+
+  Screen { rows }
+}
+
+// Returns the area as a knitting chart. It has @ where a stitch is hidden by the grub or its mark,
+// and ? where its cells don't agree on one yarn.
+pub fn Screen.chart(self, area: Area) -> List<Text> {
+  var chart = List<Text>()
+  for row in reverse 0..area.height {
+    var line = ""
+    for column in 0..area.width {
+      var letters =
+        @cells(area, Spot { column, row }).map(letter_of).filter(letter => letter != '@')
+      letters.dedup()
+      line.push_char(match letters {
+        [] => '@'
+        [letter] => letter
+        else => '?'
+      })
+    }
+
+    chart.push(line)
+  }
+
+  chart
+}
+
+// Returns what's written on a spot, with its rows run together.
+pub fn Screen.marks(self, area: Area, spot: Spot) -> Text {
+  var marks = ""
+  for cell in @cells(area, spot) { marks.push_char(cell.mark) }
+  marks
+}
+
+// Returns the spots where the grub is drawn.
+pub fn Screen.grubs(self, area: Area) -> List<Spot> {
+  var spots = List<Spot>()
+  for row in 0..area.height {
+    for column in 0..area.width {
+      if @marks(area, Spot { column, row }).contains(":") { spots.push(Spot { column, row }) }
+    }
+  }
+
+  spots
+}
+
+fn Screen.cells(self, area: Area, spot: Spot) -> List<Cell> {
+  left = area.left + spot.column * area.columns
+  bottom = area.bottom - spot.row * area.rows
+  var cells = List<Cell>()
+  for row in bottom + 1 - area.rows..=bottom {
+    for column in left..left + area.columns {
+      // A frame's runs leave out the spaces at the end of a row.
+      cells.push(@rows[row].get(column) else Cell { mark: ' ', style: night.on(night) })
+    }
+  }
+
+  cells
+}
+
+// Returns the letter of the yarn that a cell is colored with, if its texture suits that yarn.
+fn letter_of(cell: Cell) -> Char {
+  if cell.style.background == night.on(night).background { return ' ' }
+  if cell.style.background == night.on(grub_green).background { return '@' }
+  [color] = Color.all.filter(each => is_shade_of(each, cell.style.background)) else return '?'
+
+  // The bold ink on a stitch that's coming loose is a warning, and not yarn.
+  has_its_ink = cell.style.bold or is_shade_of(color, cell.style.color)
+  is_suited = match cell.mark {
+    '▓' | '▒' | '░' => color.is_woolly and has_its_ink
+    '\\' | '/' | 'v' | '·' => not color.is_woolly and has_its_ink
+    else => true
+  }
+
+  if is_suited { color.letter } else { '?' }
+}
+
+// A stitch may be drawn darker or a little lighter than its dye, as long as it keeps its hue.
+fn is_shade_of(color: Color, paint: tui.Color) -> Bool {
+  :rgb(red, green, blue) = paint else return false
+  shade = Rgb { red, green, blue }
+  is_on_the_way(dye(color), night, 70, shade) or is_on_the_way(dye(color), white, 20, shade)
+}
+
+fn is_on_the_way(from: Rgb, to: Rgb, most_percent: Int, shade: Rgb) -> Bool {
+  (way, offset) = (difference(to, from), difference(shade, from))
+  percent = 100 * dot(offset, way) / dot(way, way)
+  0 <= percent <= most_percent
+    and [0, 1, 2].all(channel => (offset[channel] - way[channel] * percent / 100).abs() <= 3)
+}
+
+fn difference(a: Rgb, b: Rgb) -> [Int; 3] {
+  [Int(a.red) - b.red, Int(a.green) - b.green, Int(a.blue) - b.blue]
+}
+
+fn dot(a: [Int; 3], b: [Int; 3]) -> Int { a[0] * b[0] + a[1] * b[1] + a[2] * b[2] }
