@@ -16,6 +16,15 @@ pub table answer(pattern: Pattern) -> List<Size> {
   :snow    => [23, 46, 78, 104]
 }
 
+pub table key_for(action: Action) -> Str {
+  :step(:left)  => "a"
+  :step(:right) => "d"
+  :jump         => "w"
+  :drop         => "s"
+  :nibble       => " "
+  :ride         => "\r"
+}
+
 // A press of none is a pause.
 const presses: List<Action?> = [none, :step(:left), :step(:right), :jump, :drop, :nibble, :ride]
 

@@ -15,7 +15,9 @@ pub fn Camera.new() -> Camera { Camera {} }
 // Glides toward the grub. It ignores a jump until that lands, so that the view doesn't bob.
 pub fn Camera.follow(edit self, game: Game) {
   if game.phase is not (:climbing | :won) { return }
-  highest = max(game.new_sweater().height() + 1 - rows_in_sight, 0)
+
+  // A jump at the collar takes the grub into the second row above it.
+  highest = max(game.new_sweater().height() + 2 - rows_in_sight, 0)
   wanted = (game.grub.spot.row - rows_below).clamp(0, highest)
   if game.grub.is_standing() or wanted < @target { @target = wanted }
   @scroll += (2 * @target - @scroll).sign()

@@ -3,7 +3,7 @@ import sockets { FakeSignals }
 import system { FakeEnv, FakeLog, FakeStdin, FakeStdout }
 import unix { FakeTerminal }
 import ./bot
-import ./game { Action, tick_time }
+import ./game { tick_time }
 import ./pattern { Pattern }
 
 with Env = FakeEnv.new(),
@@ -21,15 +21,6 @@ test "q quits, and the terminal is put back" {
   expect Stdout.out.contains("nibble")
 }
 
-table key_for(action: Action) -> Str {
-  :step(:left)  => "a"
-  :step(:right) => "d"
-  :jump         => "w"
-  :drop         => "s"
-  :nibble       => " "
-  :ride         => "\r"
-}
-
 test "all the sweaters can be played through from the keyboard" {
   run_as_written()
   set_time_limit(120s)
@@ -41,7 +32,7 @@ test "all the sweaters can be played through from the keyboard" {
     // The first key starts the ticks, and the rest are kept clear of them.
     for number, press in bot.play(pattern.new_game(), bot.answer(pattern)) else panic("no win") {
       if press is some(action) {
-        Stdin.after(if number == 0 { time } else { time + 10ms }, key_for(action))
+        Stdin.after(if number == 0 { time } else { time + 10ms }, bot.key_for(action))
       }
 
       time += tick_time * bot.ticks_per_press

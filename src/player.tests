@@ -2,7 +2,8 @@
 import extra/term_ui as ui
 import extra/tui { Frame }
 import ./app { App }
-import ./game { tick_time }
+import ./bot
+import ./game { Game, tick_time }
 import ./view { show }
 
 pub data Player { app: App, session: ui.Session }
@@ -37,4 +38,13 @@ pub fn Player.cells(edit self, row: Size, from: Size, to: Size) -> Text {
   var cells = ""
   for char in @screen().lines()[row].char_list()[from..to] { cells.push_char(char) }
   cells
+}
+
+// Presses the keys of a win that eats these stitches, and stops early if `until` is true.
+pub fn Player.play(edit self, meal: [Size], until: fn(Game) -> Bool) {
+  for press in bot.play(@app.game, meal) else panic("that meal can't win") {
+    if until(@app.game) { return }
+    if press is some(action) { @press(bot.key_for(action)) }
+    @wait(tick_time * bot.ticks_per_press)
+  }
 }

@@ -2,6 +2,8 @@
 // hand.
 import random
 import ./app { App }
+import ./bot
+import ./cloth { Spot }
 import ./game { tick_time }
 import ./helpers { knit_by_hand }
 import ./pattern { Pattern }
@@ -76,12 +78,36 @@ fn check_preview(screen: Screen, app: App) {
 
 fn covered(line: Str, column: Size) -> Text { "{line[..column]}@{line[column + 1..]}" }
 
+// The close-up scrolls by half a stitch, so it's read by one row of the screen at a time.
+fn check_close_up(screen: Screen, app: App) {
+  width = app.pattern.new_width
+  expected = new_chart(app, 25).reversed()
+  var grubs = List<Spot>()
+  for bottom in 1..=20 {
+    area = Area { left: (55 - 3 * width) / 2, bottom, width, height: 1, columns: 3, rows: 1 }
+    row = (20 - bottom + app.camera.scroll) / 2
+    var line = copy expected[row]
+    for spot in screen.grubs(area) {
+      grubs.push(spot.moved(0, row))
+      line = covered(line, spot.column)
+    }
+
+    expect screen.chart(area) == [line]
+  }
+
+  // The grub is in sight, and is in the same place on the map.
+  grub = app.game.grub.spot
+  expect grubs == [grub]
+  expect screen.grubs(Area { ..preview_area(app), height: 21 }) == [grub]
+}
+
 // The cards for an ending hide the left of the screen, and the swing passes over the preview.
 fn check_screen(edit player: Player) {
   screen = Screen.of(player.frame())
   phase = player.app.game.phase
   if phase is not :swinging(_) { check_preview(screen, player.app) }
   if phase is :waiting | :fleeing(_) | :holding_on { check_old_sweater(screen, player.app) }
+  if phase is :climbing { check_close_up(screen, player.app) }
 }
 
 test "whatever is pressed, the screen has the colors that the bites leave" {
@@ -98,4 +124,34 @@ test "whatever is pressed, the screen has the colors that the bites leave" {
   }
 
   expect most_bites >= 2
+}
+
+test "the screen shows what holds the grub, all the way from the collar to a win" {
+  pattern = each(Pattern.all)
+  var player = Player.new()
+  player.press("n".repeat(Int(pattern)))
+  for press in bot.play(pattern.new_game(), bot.answer(pattern)) else panic("no win") {
+    if press is some(action) { player.press(bot.key_for(action)) }
+    for _ in 0..bot.ticks_per_press {
+      check_screen(edit player)
+      player.wait(tick_time)
+    }
+  }
+
+  expect player.app.game.phase is :won
+}
+
+test "the close-up follows the grub back down" {
+  var player = Player.new()
+  player.play(
+    bot.answer(:stripes),
+    until: game => game.phase is :climbing and game.grub.spot.row >= 14,
+  )
+  for _ in 0..40 {
+    player.press("s")
+    player.wait(tick_time * bot.ticks_per_press)
+    check_screen(edit player)
+  }
+
+  expect player.app.game.grub.spot.row == 1 and player.app.camera.scroll == 0
 }
