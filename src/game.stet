@@ -120,6 +120,9 @@ pub fn Game.mouthful(self) -> Size? {
   if @yarn.has(index) { index } else { none }
 }
 
+// Returns where the mouthful is along the new sweater's yarn, which is what the preview marks.
+pub fn Game.marked_stitch(self) -> Size? { @mouthful().map(index => @yarn.new_index(index)) }
+
 // Returns whether the grub is standing on the old sweater's last stitch.
 pub fn Game.can_ride(self) -> Bool {
   claim result
@@ -147,6 +150,14 @@ pub fn Game.act(edit self, action: Action) {
     @yarn.stitches == (old @yarn.stitches).with_item_at(index, (old @yarn.stitches)[index].eaten())
   } else {
     @yarn == old @yarn
+  }
+
+  // The new sweater closes up over the very stitch that was marked.
+  spec before = (old self).new_sweater().stitches
+  claim if action is :nibble and (old self).marked_stitch() is some(place) {
+    @new_sweater().stitches == before[..place] + before[place + 1..]
+  } else {
+    @new_sweater().stitches == before
   }
 
   // Only a step or a drop moves the grub at once, and by one stitch. So it never goes down through

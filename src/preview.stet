@@ -10,7 +10,7 @@ import ./reach { Reach }
 pub fn draw_preview(edit frame: Frame, placement: Placement, game: Game, reach: Reach) {
   sweater = game.new_sweater()
   knitted = game.yarn.knitted()
-  bite = game.mouthful().map(index => game.yarn.new_index(index))
+  bite = game.marked_stitch()
   draw_sleeves(edit frame, placement, sweater, 0, knitted)
   for index, stitch in sweater.stitches {
     color = stitch else continue

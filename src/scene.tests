@@ -8,6 +8,7 @@ import ./game { tick_time }
 import ./helpers { knit_by_hand }
 import ./pattern { Pattern }
 import ./player { Player }
+import ./reach { Reach }
 import ./screen { Area, Screen }
 
 // Returns how far along the yarn a spot of the old sweater is.
@@ -64,16 +65,62 @@ fn preview_area(app: App) -> Area {
   Area { left: 68 - width, bottom: 20, width, height: 20, columns: 2, rows: 1 }
 }
 
-fn check_preview(screen: Screen, app: App) {
-  area = preview_area(app)
-  shown = screen.chart(area)
-  var expected = new_chart(app, area.height)
-  expect shown.sum(line => line.count("@")) <= 1
-  for number, line in shown {
-    if line.find('@') is some(column) { expected[number] = covered(expected[number], column) }
+// Returns the spot of the stitch that's this far along the new sweater's yarn.
+fn new_spot(app: App, place: Int) -> Spot {
+  width = app.pattern.new_width
+  (row, along) = (place / width, place % width)
+  Spot { column: if row % 2 == 0 { width - 1 - along } else { along }, row }
+}
+
+// Returns how far along the new sweater's yarn the stitch is that the grub could eat now.
+fn edible_place(app: App) -> Int? {
+  (spot, yarn) = (app.game.grub.spot, app.game.yarn)
+  if app.game.phase is not (:waiting | :fleeing(_)) or spot.row > 8 { return none }
+  if yarn.bites() == app.pattern.par + 2 or old_chart(app)[8 - spot.row][spot.column] == ' ' {
+    return none
   }
 
-  expect shown == expected
+  index = along_yarn(spot.column, spot.row)
+  index - yarn.stitches[..index].count(stitch => stitch.is_eaten)
+}
+
+fn check_preview(screen: Screen, app: App) {
+  area = preview_area(app)
+  edible = edible_place(app)
+  hidden = if app.game.phase is :climbing | :won {
+    some(app.game.grub.spot)
+  } else {
+    edible.map(place => new_spot(app, place))
+  }
+
+  var expected = new_chart(app, area.height)
+  if hidden is some(spot) and spot.row < area.height {
+    edit line = expected[area.height - 1 - spot.row]
+    line = covered(line, spot.column)
+  }
+
+  expect screen.chart(area) == expected
+  if edible is some(place) { expect screen.marks(area, new_spot(app, place)) == "><" }
+
+  // Wool is bright if it's in reach. After the mark, it points to the stitch that it would replace.
+  reach = Reach.of(app.game.new_sweater())
+  for place in 0..135 - app.game.yarn.bites() {
+    spot = new_spot(app, place)
+    if expected[area.height - 1 - spot.row][spot.column] is not 'A'..='Z' { continue }
+    fill = if reach.footholds.has(spot) { "▓" } else { "░" }
+    is_sliding = edible is some(eaten) and eaten < place
+    first = if is_sliding { arrow(spot, new_spot(app, place - 1)) } else { fill }
+    expect screen.marks(area, spot) == first + fill
+  }
+}
+
+fn arrow(from: Spot, to: Spot) -> Str {
+  match (to.column - from.column, to.row - from.row) {
+    (-1, 0) => "←"
+    (1, 0) => "→"
+    (0, -1) => "↓"
+    else => panic("those stitches aren't neighbors")
+  }
 }
 
 fn covered(line: Str, column: Size) -> Text { "{line[..column]}@{line[column + 1..]}" }
@@ -101,10 +148,22 @@ fn check_close_up(screen: Screen, app: App) {
   expect screen.grubs(Area { ..preview_area(app), height: 21 }) == [grub]
 }
 
+fn check_heading(text: Str, app: App) {
+  highest = Reach.of(app.game.new_sweater()).footholds.keys().map(spot => spot.row + 1).max() else 0
+  rows = new_chart(app, 20).count(line => not line.is_blank())
+  bites = app.game.yarn.bites()
+  expect text.contains("Bites {"●".repeat(app.pattern.par + 2 - bites)}{"○".repeat(bites)} ")
+  expect text.ends_with(
+    if highest == rows { "The way up is open" } else { "Stuck at row {highest} of {rows}" }
+  )
+}
+
 // The cards for an ending hide the left of the screen, and the swing passes over the preview.
 fn check_screen(edit player: Player) {
-  screen = Screen.of(player.frame())
+  frame = player.frame()
+  screen = Screen.of(frame)
   phase = player.app.game.phase
+  if phase is :waiting | :fleeing(_) { check_heading(frame.text().lines()[0], player.app) }
   if phase is not :swinging(_) { check_preview(screen, player.app) }
   if phase is :waiting | :fleeing(_) | :holding_on { check_old_sweater(screen, player.app) }
   if phase is :climbing { check_close_up(screen, player.app) }
