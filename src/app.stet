@@ -11,6 +11,25 @@ pub type App {
   pub readonly is_paused: Bool = true,
   pub readonly fewest_bites: Map<Pattern, Size> = Map(),
 }
+  // Only a win changes a score, and only its own sweater's, for the better.
+  claim every method {
+    every pattern: Pattern {
+      before = (old @fewest_bites).get(pattern)
+      bites = @game.yarn.bites()
+      @fewest_bites.get(pattern) == before
+        or (@game.phase is :won
+          and pattern == @pattern
+          and @fewest_bites.get(pattern) == bites
+          and if before is some(fewest) { bites < fewest })
+    }
+  }
+
+// If the game is won, the sweater's score is at least that good.
+spec fn App.has_scored(self) -> Bool {
+  if @game.phase is :won {
+    @fewest_bites.get(@pattern) is some(fewest) and fewest <= @game.yarn.bites()
+  }
+}
 
 pub fn App.new() -> App {
   App { pattern: Pattern.all[0], game: Pattern.all[0].new_game() }
@@ -26,12 +45,16 @@ pub fn App.is_running(self) -> Bool {
 }
 
 pub fn App.act(edit self, action: Action) {
+  claim if old @is_paused { identical(self, old self) } else { @has_scored() }
+
   if @is_paused { return }
   @game.act(action)
   @record_win()
 }
 
 pub fn App.tick(edit self) {
+  claim if old @is_paused { identical(self, old self) } else { @has_scored() }
+
   if @is_paused { return }
   @game.tick()
   @camera.follow(@game)

@@ -108,6 +108,9 @@ pub fn draw_win(edit frame: Frame, app: App, are_wings_up: Bool) {
 }
 
 fn badge(app: App, pattern: Pattern) -> Str {
+  claim (result == "·") == not app.fewest_bites.has(pattern)
+  claim (result == "★") == (app.fewest_bites.get(pattern) is some(bites) and bites <= pattern.par)
+
   bites = app.fewest_bites.get(pattern) else return "·"
   if bites <= pattern.par { "★" } else { "☆" }
 }

@@ -1,3 +1,4 @@
+import ./bot
 import ./pattern { Pattern }
 import ./player { Player }
 
@@ -82,6 +83,27 @@ test "Enter on the loose end swings the grub across, to a close-up that follows 
   }
 
   expect player.app.game.grub.underfoot().row == 4 and player.cells(14, 30, 33) == ":))"
+}
+
+test "a win over par earns ☆ and one at par ★, which a worse win doesn't take away" {
+  var player = Player.new()
+  for (meal, verdict, badges) in [
+    ([32, 110][..], "It took 2 bites, and par is 1.", "☆ · · · · · ·"),
+    ([32][..], "It took 1 bite, which is perfect.", "★ · · · · · ·"),
+    ([32, 110][..], "It took 2 bites, and par is 1.", "★ · · · · · ·"),
+  ] {
+    player.press("r")
+    player.play(meal.map(index => Size(index)), until: _ => false)
+    screen = player.screen()
+    expect screen.contains(verdict) and screen.contains("Sweaters  {badges}")
+    expect not screen.contains("Every sweater")
+  }
+
+  // Each sweater is judged by its own par.
+  player.press("\r")
+  player.play(bot.answer(:heart), until: _ => false)
+  expect player.screen().contains("It took 2 bites, which is perfect.")
+  expect player.screen().contains("Sweaters  ★ ★ · · · · ·")
 }
 
 test "p, ? and Esc pause and show the rules" {
