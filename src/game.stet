@@ -165,6 +165,20 @@ pub fn Game.act(edit self, action: Action) {
   claim (@grub.spot.column - old @grub.spot.column).abs() <= if action is :step(_) { 1 } else { 0 }
   claim 0 <= old @grub.spot.row - @grub.spot.row <= if action is :drop { 1 } else { 0 }
 
+  // While the grub flees or climbs, a move is never ignored.
+  claim if old @phase is :waiting | :fleeing(_) | :climbing {
+    (column, row) = (old @grub.spot.column, old @grub.spot.row)
+    width = if old @phase is :climbing { @rules.new_width } else { @rules.old_width }
+    match action {
+      :step(side) => if old @grub.moves_left > 0 and 0 <= column + side.step < width {
+        @grub.spot.column == column + side.step
+      }
+      :jump => if old @grub.motion is :standing { @grub.motion is :rising(_, _) }
+      :drop => if old @grub.motion is :standing and row > 1 { @grub.spot.row == row - 1 }
+      :nibble | :ride => true
+    }
+  }
+
   if @phase is :waiting { @phase = :fleeing(0) }
   if @phase is not (:fleeing(_) | :climbing) { return }
   sweater = if @phase is :climbing { @new_sweater() } else { @old_sweater() }

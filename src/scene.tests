@@ -54,6 +54,17 @@ fn check_old_sweater(screen: Screen, app: App) {
   area = Area { left: 5, bottom: 20, width: 15, height: 9, columns: 3, rows: 2 }
   expect screen.chart(area) == old_chart(app)
 
+  // Once it's unraveling, the next three stitches to go are shown coming loose.
+  for row in 0..9 {
+    for column in 0..15 {
+      index = along_yarn(column, row)
+      is_loose = app.game.phase is not :waiting
+        and app.game.yarn.has(index)
+        and index < app.game.yarn.pulled + 3
+      expect screen.marks(area, Spot { column, row }).contains("≈") == is_loose
+    }
+  }
+
   // A hop from the collar takes the grub up into the heading.
   if app.game.grub.spot.row <= 9 {
     expect screen.grubs(Area { ..area, height: 10 }) == [app.game.grub.spot]
@@ -103,14 +114,32 @@ fn check_preview(screen: Screen, app: App) {
   if edible is some(place) { expect screen.marks(area, new_spot(app, place)) == "><" }
 
   // Wool is bright if it's in reach. After the mark, it points to the stitch that it would replace.
+  // Silk is only a dot until it's knitted.
   reach = Reach.of(app.game.new_sweater())
   for place in 0..135 - app.game.yarn.bites() {
     spot = new_spot(app, place)
-    if expected[area.height - 1 - spot.row][spot.column] is not 'A'..='Z' { continue }
+    letter = expected[area.height - 1 - spot.row][spot.column]
+    if letter is 'a'..='z' {
+      expect screen.marks(area, spot) == if place < app.game.yarn.knitted() { `\/` } else { " ·" }
+    }
+
+    if letter is not 'A'..='Z' { continue }
     fill = if reach.footholds.has(spot) { "▓" } else { "░" }
     is_sliding = edible is some(eaten) and eaten < place
     first = if is_sliding { arrow(spot, new_spot(app, place - 1)) } else { fill }
     expect screen.marks(area, spot) == first + fill
+  }
+}
+
+// The grub and its yarn pass over the preview, and hide only the stitches that they're on.
+fn check_swing(screen: Screen, app: App) {
+  area = preview_area(app)
+  shown = screen.chart(area)
+  for number, line in new_chart(app, area.height) {
+    for column, letter in line.bytes {
+      marks = screen.marks(area, Spot { column, row: area.height - 1 - number })
+      expect shown[number][column] == letter or marks.chars.any(mark => mark is '~' | '(' | ':')
+    }
   }
 }
 
@@ -152,19 +181,29 @@ fn check_heading(text: Str, app: App) {
   highest = Reach.of(app.game.new_sweater()).footholds.keys().map(spot => spot.row + 1).max() else 0
   rows = new_chart(app, 20).count(line => not line.is_blank())
   bites = app.game.yarn.bites()
-  expect text.contains("Bites {"●".repeat(app.pattern.par + 2 - bites)}{"○".repeat(bites)} ")
+  belly = "●".repeat(app.pattern.par + 2 - bites) + "○".repeat(bites)
+
+  // At the top of a hop from the collar, the grub passes in front of the heading.
+  grub = app.game.grub.spot
+  is_hidden = grub.row == 10 and grub.column >= 8
+  expect is_hidden or text.contains("Par {app.pattern.par}   Bites {belly} ")
   expect text.ends_with(
     if highest == rows { "The way up is open" } else { "Stuck at row {highest} of {rows}" }
   )
 }
 
-// The cards for an ending hide the left of the screen, and the swing passes over the preview.
+// The cards for an ending hide the left of the screen.
 fn check_screen(edit player: Player) {
   frame = player.frame()
   screen = Screen.of(frame)
   phase = player.app.game.phase
   if phase is :waiting | :fleeing(_) { check_heading(frame.text().lines()[0], player.app) }
-  if phase is not :swinging(_) { check_preview(screen, player.app) }
+  if phase is :swinging(_) {
+    check_swing(screen, player.app)
+  } else {
+    check_preview(screen, player.app)
+  }
+
   if phase is :waiting | :fleeing(_) | :holding_on { check_old_sweater(screen, player.app) }
   if phase is :climbing { check_close_up(screen, player.app) }
 }

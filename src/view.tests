@@ -85,6 +85,52 @@ test "Enter on the loose end swings the grub across, to a close-up that follows 
   expect player.app.game.grub.underfoot().row == 4 and player.cells(14, 30, 33) == ":))"
 }
 
+test "the advice follows the way up, from the collar to the climb" {
+  var player = Player.new()
+  player.press("s")
+  expect player.screen().contains("A nibble takes out the >< stitch")
+  for (until_ride, advice) in [(false, "That can be climbed!"), (true, "Press Enter to ride")] {
+    player.press("r")
+    player.play(bot.answer(:stripes), until: game => if until_ride {
+      game.can_ride() and game.yarn.bites() == 1
+    } else {
+      game.yarn.bites() == 1
+    })
+
+    expect player.screen().contains(advice)
+  }
+
+  player.press("\r")
+  player.wait(10s)
+  expect player.screen().contains("Now climb what you made")
+}
+
+test "the grub may ride to a sweater that has no way up, and stay as long as it likes" {
+  var player = Player.new()
+  for _ in 0..3 {
+    player.press("s")
+    player.wait(1s)
+  }
+
+  expect player.screen().contains("there's no way up yet")
+  player.press("\r")
+  player.wait(1m)
+  expect player.app.game.phase is :climbing and player.screen().contains("has no way up")
+}
+
+test "a grub that falls past the hem is told so" {
+  var player = Player.new()
+  player.press("bdds")
+  player.wait(4s)
+  expect player.app.game.phase == :lost(:fell) and player.screen().contains("You fell off")
+}
+
+test "the rules card shows wool as holding the grub, and silk as not" {
+  var player = Player.new()
+  player.press("?")
+  expect player.screen().contains(`Pale wool ▓▓▓▓▓▓ holds you. Dark silk \/\/\/\/\/ doesn't.`)
+}
+
 test "a win over par earns ☆ and one at par ★, which a worse win doesn't take away" {
   var player = Player.new()
   for (meal, verdict, badges) in [
@@ -130,7 +176,7 @@ test "n and b change the sweater, but not during an attempt, and r starts again"
   var player = Player.new()
   player.press("nnb")
   expect player.screen().contains("2/7 Mother's Valentine")
-  player.press("s n")
+  player.press("s " + each("n", "b"))
   expect player.screen().contains("2/7") and player.app.game.yarn.bites() == 1
   player.press("r")
   expect player.screen().contains("2/7") and player.app.game.yarn.bites() == 0
@@ -145,4 +191,15 @@ test "the game stops while the terminal is too small" {
   player.session.resize((120, 40))
   player.wait(1s)
   expect player.cells(8, 21, 24) == "1/7" and player.app.game.yarn.pulled == 1
+}
+
+test "only q does anything while the terminal is too small" {
+  var player = Player.new()
+  player.press("s")
+  before = player.app.game
+  player.session.resize((40, 10))
+  player.press("dw \rrnp")
+  expect player.app.game == before and not player.app.is_paused and not player.session.has_quit()
+  player.press("q")
+  expect player.session.has_quit()
 }
