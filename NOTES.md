@@ -22,7 +22,8 @@ SPEC.md is a short brief, so these were decided here:
 - If it's standing on the last stitch when that's pulled, it rides without being asked.
 - It may ride to a sweater that has no way up. The climb has no time limit.
 - It can't leave a sweater by the sides, and ↓ does nothing on the bottom row.
-- Stepping off a ledge is the first of its two moves in the air. ↓ cuts a jump short, and from the top row it only hops.
+- Stepping off a ledge is the first of its two moves in the air. ↓ cuts a jump short, and ↑ from the top row only hops.
+- The climb's close-up scrolls to keep the grub in sight, even in a jump at the collar.
 - Any sweater can be chosen with n and b, except while an attempt is running.
 - A win at par earns ★, and any other win ☆. Nothing is saved when the program ends.
 - Time stops while the terminal is too small.
