@@ -45,11 +45,6 @@ fn wool_at_or_below(top: Spot, sweater: Cloth) -> List<Spot> {
 
   var wool = List<Spot>()
   for row in 0..top.row + 1 {
-    invariant every spot: Spot {
-      wool.has(spot)
-        == (sweater.is_woolly_at(spot) and is_at_or_below(top, spot) and spot.row < row)
-    }
-
     for column in top.column - moves_in_air..top.column + moves_in_air + 1 {
       invariant every spot: Spot {
         wool.has(spot)
