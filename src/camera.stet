@@ -21,4 +21,8 @@ pub fn Camera.follow(edit self, game: Game) {
   wanted = (game.grub.spot.row - rows_below).clamp(0, highest)
   if game.grub.is_standing() or wanted < @target { @target = wanted }
   @scroll += (2 * @target - @scroll).sign()
+
+  // With a key held down, the grub moves faster than the camera glides.
+  row = max(game.grub.spot.row, 0)
+  @scroll = @scroll.clamp(2 * (row + 1 - rows_in_sight), 2 * row)
 }

@@ -239,7 +239,8 @@ test "the screen shows what holds the grub, all the way from the collar to a win
   expect player.app.game.phase is :won
 }
 
-test "the close-up follows the grub back down" {
+test "the close-up follows the grub back down, even with the key held" {
+  ticks_per_press = each(bot.ticks_per_press, 1)
   var player = Player.new()
   player.play(
     bot.answer(:stripes),
@@ -247,7 +248,7 @@ test "the close-up follows the grub back down" {
   )
   for _ in 0..40 {
     player.press("s")
-    player.wait(tick_time * bot.ticks_per_press)
+    player.wait(tick_time * ticks_per_press)
     check_screen(edit player)
   }
 
