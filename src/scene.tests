@@ -254,3 +254,13 @@ test "the close-up follows the grub back down, even with the key held" {
 
   expect player.app.game.grub.spot.row == 1 and player.app.camera.scroll == 0
 }
+
+test "in 16 colors, the preview's rose wool doesn't look like the wine silk beside it" {
+  var player = Player.new()
+  player.press("n")
+  (wool, silk) = (Spot { column: 0, row: 7 }, Spot { column: 1, row: 7 })
+  sweater = player.app.game.new_sweater()
+  expect sweater.color_at(wool) == :rose and sweater.color_at(silk) == :wine
+  screen = Screen.on_terminal(player.frame(), :ansi16)
+  expect screen.look(preview_area(player.app), wool) != screen.look(preview_area(player.app), silk)
+}

@@ -1,4 +1,5 @@
 // Reads the sweaters off a frame as a player would, by their colors and textures.
+import colors { ColorSupport }
 import extra/tui
 import ./cloth { Spot }
 import ./color { Color }
@@ -18,6 +19,16 @@ pub fn Screen.of(frame: tui.Frame) -> Screen {
   })
 
   Screen { rows }
+}
+
+// Returns the frame as it arrives at a terminal that has only these colors.
+pub fn Screen.on_terminal(frame: tui.Frame, support: ColorSupport) -> Screen {
+  var pane = tui.Pane.new(80, 24, 0)
+  for row, runs in frame.runs() {
+    _ = pane.push("\x1b[{row + 1}H{tui.format_runs(runs, support)}".bytes)
+  }
+
+  Screen.of(pane.frame(0))
 }
 
 // Returns the area as a knitting chart. It has @ where a stitch is hidden by the grub or its mark,
@@ -48,6 +59,18 @@ pub fn Screen.marks(self, area: Area, spot: Spot) -> Text {
   var marks = ""
   for cell in @cells(area, spot) { marks.push_char(cell.mark) }
   marks
+}
+
+// Describes what the eye gets of a spot. A mark in its background's color can't be seen.
+pub fn Screen.look(self, area: Area, spot: Spot) -> Text {
+  var look = ""
+  for cell in @cells(area, spot) {
+    (ink, paper) = (cell.style.color, cell.style.background)
+    is_blank = cell.mark == ' ' or (ink == paper and ink is not :usual)
+    look.add(if is_blank { "[{paper}]" } else { "[{cell.mark} in {ink} on {paper}]" })
+  }
+
+  look
 }
 
 // Returns the spots where the grub is drawn.
