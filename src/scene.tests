@@ -1,5 +1,6 @@
 // Plays through the real view, and compares the sweaters on the screen with ones worked out by
 // hand.
+import colors { ColorSupport }
 import random
 import ./app { App }
 import ./bot
@@ -50,9 +51,10 @@ fn new_chart(app: App, height: Size) -> List<Text> {
   List.filled(height - chart.size, " ".repeat(app.pattern.new_width)) + chart
 }
 
+const old_area = Area { left: 5, bottom: 20, width: 15, height: 9, columns: 3, rows: 2 }
+
 fn check_old_sweater(screen: Screen, app: App) {
-  area = Area { left: 5, bottom: 20, width: 15, height: 9, columns: 3, rows: 2 }
-  expect screen.chart(area) == old_chart(app)
+  expect screen.chart(old_area) == old_chart(app)
 
   // Once it's unraveling, the next three stitches to go are shown coming loose.
   for row in 0..9 {
@@ -61,13 +63,13 @@ fn check_old_sweater(screen: Screen, app: App) {
       is_loose = app.game.phase is not :waiting
         and app.game.yarn.has(index)
         and index < app.game.yarn.pulled + 3
-      expect screen.marks(area, Spot { column, row }).contains("≈") == is_loose
+      expect screen.marks(old_area, Spot { column, row }).contains("≈") == is_loose
     }
   }
 
   // A hop from the collar takes the grub up into the heading.
   if app.game.grub.spot.row <= 9 {
-    expect screen.grubs(Area { ..area, height: 10 }) == [app.game.grub.spot]
+    expect screen.grubs(Area { ..old_area, height: 10 }) == [app.game.grub.spot]
   }
 }
 
@@ -263,4 +265,50 @@ test "in 16 colors, the preview's rose wool doesn't look like the wine silk besi
   expect sweater.color_at(wool) == :rose and sweater.color_at(silk) == :wine
   screen = Screen.on_terminal(player.frame(), :ansi16)
   expect screen.look(preview_area(player.app), wool) != screen.look(preview_area(player.app), silk)
+}
+
+type Footing = wool | wool_out_of_reach | silk
+
+// Returns what the player has to be able to tell of each stitch that nothing is drawn over.
+fn footings(app: App) -> List<(Area, Spot, Footing)> {
+  var found = List<(Area, Spot, Footing)>()
+  reach = Reach.of(app.game.new_sweater())
+  for number, line in new_chart(app, 20) {
+    for column, letter in line.bytes {
+      spot = Spot { column, row: 19 - number }
+      if letter == ' ' or edible_place(app).map(place => new_spot(app, place)) == spot { continue }
+      wool: Footing = if reach.footholds.has(spot) { :wool } else { :wool_out_of_reach }
+      found.push((preview_area(app), spot, if letter is 'A'..='Z' { wool } else { :silk }))
+    }
+  }
+
+  for number, line in old_chart(app) {
+    for column, letter in line.bytes {
+      spot = Spot { column, row: 8 - number }
+      if letter == ' ' or spot == app.game.grub.spot { continue }
+      found.push((old_area, spot, if letter is 'A'..='Z' { :wool } else { :silk }))
+    }
+  }
+
+  found
+}
+
+test "on any terminal, two stitches that look the same give the same footing" {
+  support = each(ColorSupport.all)
+  var player = Player.new(), seen = Map<Text, Footing>()
+  for pattern in Pattern.all {
+    for press in bot.play(pattern.new_game(), bot.answer(pattern)) else panic("no win") {
+      if player.app.game.phase is not (:waiting | :fleeing(_)) { break }
+      screen = Screen.on_terminal(player.frame(), support)
+      for (area, spot, footing) in footings(player.app) {
+        look = screen.look(area, spot)
+        expect seen.get_or_insert(look, footing) == footing
+      }
+
+      if press is some(action) { player.press(bot.key_for(action)) }
+      player.wait(tick_time * bot.ticks_per_press)
+    }
+
+    player.press("rn")
+  }
 }
