@@ -20,9 +20,10 @@ pub fn draw_preview(edit frame: Frame, placement: Placement, game: Game, reach: 
       placement.put(edit frame, spot, ["><"], night.on(grub_green, bold: true))
     } else if color.is_woolly {
       is_in_reach = reach.footholds.has(spot)
-      (fill, shade) = if is_in_reach { ("▓", hue) } else { ("░", hue.toward(night, 30)) }
-      style = shade.on(shade.toward(night, if is_in_reach { 30 } else { 45 }))
-      placement.put(edit frame, spot, [fill.repeat(2)], style)
+
+      // Dull wool keeps its pale ink. In 16 colors, a darker one would merge with its background.
+      (fill, darkness) = if is_in_reach { ("▓▓", 30) } else { ("░░", 68) }
+      placement.put(edit frame, spot, [fill], hue.on(hue.toward(night, darkness)))
       if bite is some(eaten) and eaten < index {
         arrow = slide_arrow(spot, sweater.spot_of(index - 1))
         backing = if is_in_reach { hue.toward(night, 8) } else { hue.toward(night, 53) }

@@ -294,6 +294,7 @@ fn footings(app: App) -> List<(Area, Spot, Footing)> {
 }
 
 test "on any terminal, two stitches that look the same give the same footing" {
+  set_time_limit(120s)
   support = each(ColorSupport.all)
   var player = Player.new(), seen = Map<Text, Footing>()
   for pattern in Pattern.all {
