@@ -313,3 +313,20 @@ test "on any terminal, two stitches that look the same give the same footing" {
     player.press("rn")
   }
 }
+
+test "the grub stays in the close-up when a held key repeats between two ticks" {
+  var player = Player.new()
+  player.play(
+    bot.answer(:stripes),
+    until: game => game.phase is :climbing and game.grub.spot.row >= 15,
+  )
+  player.wait(1s)
+  for _ in 0..40 {
+    player.press("s")
+    check_screen(edit player)
+    player.session.advance(33ms)
+    check_screen(edit player)
+  }
+
+  expect player.app.game.grub.spot.row == 1
+}
