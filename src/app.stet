@@ -11,6 +11,9 @@ pub type App {
   pub readonly is_paused: Bool = true,
   pub readonly fewest_bites: Map<Pattern, Size> = Map(),
 }
+  // The close-up never loses sight of the grub, whether a tick or a key moved it.
+  claim if @game.phase is :climbing | :won { @camera.shows(max(@game.grub.spot.row, 0)) }
+
   // Only a win changes a score, and only its own sweater's, for the better.
   claim every method {
     every pattern: Pattern {

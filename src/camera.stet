@@ -12,8 +12,15 @@ pub type Camera { pub readonly scroll: Int = 0, target: Int = 0 }
 
 pub fn Camera.new() -> Camera { Camera {} }
 
+// Returns whether the whole of this row of stitches is in the close-up's 20 rows of the screen.
+pub spec fn Camera.shows(self, row: Int) -> Bool {
+  @scroll <= 2 * row and 2 * (row + 1) <= @scroll + 20
+}
+
 // Glides toward the grub. It ignores a jump until that lands, so that the view doesn't bob.
 pub fn Camera.follow(edit self, game: Game) {
+  claim if game.phase is :climbing | :won { @shows(max(game.grub.spot.row, 0)) }
+
   if game.phase is not (:climbing | :won) { return }
 
   // A jump at the collar takes the grub into the second row above it.
