@@ -12,7 +12,7 @@ pub type App {
   pub readonly fewest_bites: Map<Pattern, Size> = Map(),
 }
   // The close-up never loses sight of the grub, whether a tick or a key moved it.
-  claim if @game.phase is :climbing | :won { @camera.shows(max(@game.grub.spot.row, 0)) }
+  claim if @game.phase is :climbing | :won { @camera.shows(@game.grub.spot.row) }
 
   // Only a win changes a score, and only its own sweater's, for the better.
   claim every method {
@@ -52,6 +52,7 @@ pub fn App.act(edit self, action: Action) {
 
   if @is_paused { return }
   @game.act(action)
+  @camera.keep_in_sight(@game)
   @record_win()
 }
 

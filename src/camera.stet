@@ -19,7 +19,7 @@ pub spec fn Camera.shows(self, row: Int) -> Bool {
 
 // Glides toward the grub. It ignores a jump until that lands, so that the view doesn't bob.
 pub fn Camera.follow(edit self, game: Game) {
-  claim if game.phase is :climbing | :won { @shows(max(game.grub.spot.row, 0)) }
+  claim if game.phase is :climbing | :won { @shows(game.grub.spot.row) }
 
   if game.phase is not (:climbing | :won) { return }
 
@@ -28,8 +28,14 @@ pub fn Camera.follow(edit self, game: Game) {
   wanted = (game.grub.spot.row - rows_below).clamp(0, highest)
   if game.grub.is_standing() or wanted < @target { @target = wanted }
   @scroll += (2 * @target - @scroll).sign()
+  @keep_in_sight(game)
+}
 
-  // With a key held down, the grub moves faster than the camera glides.
-  row = max(game.grub.spot.row, 0)
+// Scrolls just as far as it has to. With a key held down, the grub is faster than the glide.
+pub fn Camera.keep_in_sight(edit self, game: Game) {
+  claim if game.phase is :climbing | :won { @shows(game.grub.spot.row) }
+
+  if game.phase is not (:climbing | :won) { return }
+  row = game.grub.spot.row
   @scroll = @scroll.clamp(2 * (row + 1 - rows_in_sight), 2 * row)
 }
