@@ -203,3 +203,11 @@ test "only q does anything while the terminal is too small" {
   player.press("q")
   expect player.session.has_quit()
 }
+
+test "a hop from the collar doesn't hide how many bites are left" {
+  var player = Player.new()
+  player.press("d".repeat(13) + "w")
+  player.wait(200ms)
+  expect player.app.game.grub.spot.row == 10
+  expect player.cells(0, 38, 47) == "Bites ●●●"
+}
