@@ -179,19 +179,18 @@ fn check_close_up(screen: Screen, app: App) {
   expect screen.grubs(Area { ..preview_area(app), height: 21 }) == [grub]
 }
 
+// Nothing is ever drawn over the heading.
 fn check_heading(text: Str, app: App) {
   highest = Reach.of(app.game.new_sweater()).footholds.keys().map(spot => spot.row + 1).max() else 0
   rows = new_chart(app, 20).count(line => not line.is_blank())
   bites = app.game.yarn.bites()
   belly = "●".repeat(app.pattern.par + 2 - bites) + "○".repeat(bites)
-
-  // At the top of a hop from the collar, the grub passes in front of the heading.
-  grub = app.game.grub.spot
-  is_hidden = grub.row == 10 and grub.column >= 8
-  expect is_hidden or text.contains("Par {app.pattern.par}   Bites {belly} ")
-  expect text.ends_with(
-    if highest == rows { "The way up is open" } else { "Stuck at row {highest} of {rows}" }
-  )
+  title = " {Int(app.pattern) + 1}/7 {app.pattern.title}"
+  verdict = if highest == rows { " The way up is open" } else { "Stuck at row {highest} of {rows}" }
+  expect text
+    == "{title.pad_end(30)}Par {app.pattern.par}   Bites {belly}"
+      + " ".repeat(12 - app.pattern.par)
+      + verdict
 }
 
 // The cards for an ending hide the left of the screen.
@@ -199,7 +198,7 @@ fn check_screen(edit player: Player) {
   frame = player.frame()
   screen = Screen.of(frame)
   phase = player.app.game.phase
-  if phase is :waiting | :fleeing(_) { check_heading(frame.text().lines()[0], player.app) }
+  check_heading(frame.text().lines()[0], player.app)
   if phase is :swinging(_) {
     check_swing(screen, player.app)
   } else {
