@@ -174,7 +174,9 @@ const grub_style = night.on(grub_green, bold: true)
 // The grub takes half of a chunky stitch's height, so the color that it would eat shows beside it.
 fn draw_grub(edit frame: Frame, placement: Placement, grub: Grub) {
   (column, top) = placement.corner(grub.spot)
-  is_high = not grub.is_standing() and grub.motion is not :falling(1) and top > 0
+  is_high = not grub.is_standing() and grub.motion is not :falling(1)
   row = if is_high { top } else { top + placement.gauge.rows - 1 }
-  frame.put(column, row, grub_body(placement.gauge, grub.facing), grub_style)
+
+  // A jump above a collar is drawn short, since the heading is in the way.
+  frame.put(column, max(row, 1), grub_body(placement.gauge, grub.facing), grub_style)
 }

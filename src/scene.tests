@@ -67,10 +67,12 @@ fn check_old_sweater(screen: Screen, app: App) {
     }
   }
 
-  // A hop from the collar takes the grub up into the heading.
-  if app.game.grub.spot.row <= 9 {
-    expect screen.grubs(Area { ..old_area, height: 10 }) == [app.game.grub.spot]
-  }
+  expect screen.grubs(Area { ..old_area, height: 10 }) == [grub_up_to(app, 9)]
+}
+
+// Returns where the grub is shown, if `top_row` is the last that fits below the heading.
+fn grub_up_to(app: App, top_row: Int) -> Spot {
+  Spot { column: app.game.grub.spot.column, row: min(app.game.grub.spot.row, top_row) }
 }
 
 fn preview_area(app: App) -> Area {
@@ -101,13 +103,13 @@ fn check_preview(screen: Screen, app: App) {
   area = preview_area(app)
   edible = edible_place(app)
   hidden = if app.game.phase is :climbing | :won {
-    some(app.game.grub.spot)
+    some(grub_up_to(app, 19))
   } else {
     edible.map(place => new_spot(app, place))
   }
 
   var expected = new_chart(app, area.height)
-  if hidden is some(spot) and spot.row < area.height {
+  if hidden is some(spot) {
     edit line = expected[area.height - 1 - spot.row]
     line = covered(line, spot.column)
   }
@@ -174,9 +176,8 @@ fn check_close_up(screen: Screen, app: App) {
   }
 
   // The grub is in sight, and is in the same place on the map.
-  grub = app.game.grub.spot
-  expect grubs == [grub]
-  expect screen.grubs(Area { ..preview_area(app), height: 21 }) == [grub]
+  expect grubs == [app.game.grub.spot]
+  expect screen.grubs(preview_area(app)) == [grub_up_to(app, 19)]
 }
 
 // Nothing is ever drawn over the heading.
