@@ -138,6 +138,9 @@ pub fn Game.act(edit self, action: Action) {
     == (old @phase is :holding_on or (action is :ride and (old self).can_ride()))
   claim if old @phase is :climbing { (@phase is :won) == is_on_collar(@grub, @new_sweater()) }
 
+  // The first action starts the unraveling, so the grub gets no move for free.
+  claim @phase is not :waiting
+
   // No action loses the game, or holds up or hurries the next pull.
   claim if @phase is :lost(_) { old @phase is :lost(_) }
   claim if @phase is :fleeing(ticks) {
