@@ -11,6 +11,11 @@ pub type App {
   pub readonly is_paused: Bool = true,
   pub readonly fewest_bites: Map<Pattern, Size> = Map(),
 }
+  // The game is played by the rules of the sweater that's named, and that a win is scored for.
+  claim @game.rules.new_width == @pattern.new_width
+    and @game.rules.appetite == @pattern.par + 2
+    and @game.rules.ticks_per_stitch == @pattern.ticks_per_stitch
+
   // The close-up never loses sight of the grub, whether a tick or a key moved it.
   claim if @game.phase is :climbing | :won { @camera.shows(@game.grub.spot.row) }
 
@@ -82,13 +87,11 @@ pub fn App.go_on(edit self) {
   }
 }
 
-pub fn App.restart(edit self) {
-  @game = @pattern.new_game()
-  @camera = Camera.new()
-}
+pub fn App.restart(edit self) { @change_sweater(0) }
 
 // Starts a later or an earlier sweater. The first comes after the last.
 pub fn App.change_sweater(edit self, offset: Int) {
   @pattern = Pattern.all[(Int(@pattern) + offset).floor_mod(Pattern.all.size)]
-  @restart()
+  @game = @pattern.new_game()
+  @camera = Camera.new()
 }
