@@ -2,7 +2,7 @@
 // Nothing blocks it, so it jumps up through wool and lands on top.
 //
 // A terminal doesn't say when a key is let go, so each sideways move is one key press. In the air
-// the grub has a fixed number of those, and how far it gets doesn't depend on how fast they come.
+// the grub has a fixed number of those, so pressing faster doesn't take it further.
 import ./cloth { Cloth, Spot }
 
 pub const jump_height = 2

@@ -42,10 +42,16 @@ test "it can't jump again in the air" {
   expect landing(["C", "n", "n", "C"], "^.^.^.^.^") == (0, 0)
 }
 
-test "it moves two columns in the air, however the presses are timed" {
+test "it moves two columns in the air, however fast the presses come" {
   moves = "^" + ".".repeat(each(0..=5)) + ">" + ".".repeat(each(0..=5)) + ">"
   expect landing(["nnCn", "nnnn", "Cnnn"], moves) == (2, 2)
   expect landing(["nnnC", "nnnn", "Cnnn"], moves + ">") is none
+}
+
+test "the longest leap needs its second move within 11 ticks of the jump" {
+  chart = ["nnCn", "nnnn", "Cnnn"]
+  expect landing(chart, "^>" + ".".repeat(11) + ">") == (2, 2)
+  expect landing(chart, "^>" + ".".repeat(12) + ">") is none
 }
 
 test "stepping off a ledge uses one of those moves" {
