@@ -6,6 +6,13 @@ SPEC.md is a short brief, so these were decided here:
 - **Are the sleeves knitted?** No. Each sweater has one width, so its stitches make a rectangle, and the sleeves are only a shadow behind it.
 - **Can it nibble the baby's sweater?** No. It has to climb what it has made.
 
+These are for the owner to decide:
+- **Is four key presses a second a human pace?** The longest leap takes a jump and two taps within about 0.6 s, and the par answer of every sweater, even the first, is lost at a steady 0.3 s a press. The grub could hang longer at the top of a jump, which would make the game easier.
+- **Should the stars be kept?** Nothing is saved, and between attempts one q quits, though it's next to a and w. They could be saved, or q could ask first.
+- **Should a pause protect an attempt?** r, n and b throw a paused attempt away at once. They could be ignored, or ask first.
+- **Should capital letters work?** With Caps Lock on, no letter key does anything, though the rules card says "WASD". They could count as the small letters.
+- **Should Esc always pause?** If another key follows within 50 ms, the two are read as Alt and that key, and both are ignored. They could be read as two keys, but then Alt-q would quit an attempt.
+
 ## Rules that must always hold
 1. The baby's sweater has exactly the old stitches, in the order that they unravel, without the ones I ate.
 2. The yarn goes back and forth, at each sweater's own width.
@@ -23,7 +30,9 @@ SPEC.md is a short brief, so these were decided here:
 - It may ride to a sweater that has no way up. The climb has no time limit.
 - It can't leave a sweater by the sides, and ↓ does nothing on the bottom row.
 - Stepping off a ledge is the first of its two moves in the air. ↓ cuts a jump short, and ↑ from the top row only hops.
-- The climb's close-up scrolls to keep the grub in sight, even in a jump at the collar.
-- Any sweater can be chosen with n and b, except while an attempt is running.
+- The climb's close-up scrolls to keep the grub in sight, even in a jump at the collar or with ↓ held.
+- Nothing covers the heading. A jump that would reach it is drawn short.
+- Wool, wool that's out of reach and silk look different on any terminal, even with 16 colors or none.
+- Any sweater can be chosen with n and b, except while an attempt is running. A paused one is given up.
 - A win at par earns ★, and any other win ☆. Nothing is saved when the program ends.
 - Time stops while the terminal is too small.
