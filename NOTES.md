@@ -11,7 +11,6 @@ These are for the owner to decide:
 - **Should the stars be kept?** Nothing is saved, and between attempts one q quits, though it's next to a and w. They could be saved, or q could ask first.
 - **Should a pause protect an attempt?** r, n and b throw a paused attempt away at once. They could be ignored, or ask first.
 - **Should capital letters work?** With Caps Lock on, no letter key does anything, though the rules card says "WASD". They could count as the small letters.
-- **Should Esc always pause?** If another key follows within 50 ms, the two are read as Alt and that key, and both are ignored. They could be read as two keys, but then Alt-q would quit an attempt.
 
 ## Rules that must always hold
 1. The baby's sweater has exactly the old stitches, in the order that they unravel, without the ones I ate.
@@ -27,12 +26,16 @@ These are for the owner to decide:
 - Nothing unravels until the grub first moves or nibbles, and later sweaters unravel faster, or as fast.
 - The grub loses if the stitch that it's standing on is pulled, or if it falls past a hem. In the air it can't be caught.
 - If it's standing on the last stitch when that's pulled, it rides without being asked.
+- The ride takes 4 s at most, from Enter to the climb. The rest of the yarn is seen to unravel in order, and then the grub swings across.
 - It may ride to a sweater that has no way up. The climb has no time limit.
 - It can't leave a sweater by the sides, and ↓ does nothing on the bottom row.
 - Stepping off a ledge is the first of its two moves in the air. ↓ cuts a jump short, and ↑ from the top row only hops.
 - The climb's close-up scrolls to keep the grub in sight, even in a jump at the collar or with ↓ held.
 - Nothing covers the heading. A jump that would reach it is drawn short.
-- Wool, wool that's out of reach and silk look different on any terminal, even with 16 colors or none.
+- Wool, wool that's out of reach and silk look different on any terminal, even with 16 colors or none. With 16 colors too, all wool is clearly paler than any silk.
+- The `><` mark has a color that neither the grub nor any stitch has.
+- Both sweaters' sleeves are plain shadow.
+- The bottom line names only keys that are of use in that part of the game, or in that pause.
 - Any sweater can be chosen with n and b, except while an attempt is running. A paused one is given up.
 - A win at par earns ★, and any other win ☆. Nothing is saved when the program ends.
 - Time stops while the terminal is too small.
