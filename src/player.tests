@@ -33,6 +33,14 @@ pub fn Player.press(edit self, keys: Str) {
   _ = @frame()
 }
 
+// Presses these keys one at a time, and waits after each.
+pub fn Player.tap(edit self, keys: Str, pace: Duration) {
+  for key in keys.chars {
+    @press("{key}")
+    @wait(pace)
+  }
+}
+
 // Returns these columns of one row of the screen.
 pub fn Player.cells(edit self, row: Size, from: Size, to: Size) -> Text {
   var cells = ""

@@ -1,4 +1,5 @@
 import ./bot
+import ./cloth { Spot }
 import ./pattern { Pattern }
 import ./player { Player }
 
@@ -210,4 +211,30 @@ test "a hop from the collar doesn't hide how many bites are left" {
   player.wait(200ms)
   expect player.app.game.grub.spot.row == 10
   expect player.cells(0, 38, 47) == "Bites ●●●"
+}
+
+test "a slow player can make the first sweater's longest leap, and a third move does nothing" {
+  (keys, pace) = each(("wdd", 100ms), ("wdd", 250ms), ("wdd", 300ms), ("wdd", 400ms), ("wddd", 0ms))
+  var player = Player.new()
+  player.tap("s ss\r", 1s)
+  player.wait(9s)
+  for leap in ["aaaa", "w", "aa", "wa", "wd"] {
+    player.press(leap)
+    player.wait(1500ms)
+  }
+
+  expect player.app.game.grub.underfoot() == Spot { column: 1, row: 5 }
+  player.tap(keys, pace)
+  player.wait(2s)
+  expect player.app.game.grub.underfoot() == Spot { column: 3, row: 7 }
+}
+
+test "a slow player can walk over the gap in the fifth sweater's hem" {
+  var player = Player.new()
+  player.press("nnnn")
+  player.tap("sss", 2s)
+  expect player.app.game.can_ride()
+  player.tap("ddd", 400ms)
+  expect player.app.game.grub.is_standing()
+    and player.app.game.grub.underfoot() == Spot { column: 3, row: 0 }
 }
