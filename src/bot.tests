@@ -1,9 +1,12 @@
-// A player for the tests, who presses a key only every quarter of a second.
+// A player for the tests, who presses keys at a steady pace, by default four a second.
 import ./game { Action, Game }
 import ./grub { Grub }
 import ./pattern { Pattern }
 
 pub const ticks_per_press = 5
+
+// The slowest human pace, in ticks for a press.
+pub const slowest_pace = 8
 
 // One way to open each sweater at par: the stitches to eat, counted along the yarn.
 pub table answer(pattern: Pattern) -> List<Size> {
@@ -31,7 +34,7 @@ const presses: List<Action?> = [none, :step(:left), :step(:right), :jump, :drop,
 type Attempt { game: Game, pressed: List<Action?> }
 
 // Searches the real game for the quickest win that eats exactly these stitches, in order.
-pub fn play(start: Game, meal: [Size]) -> List<Action?>? {
+pub fn play(start: Game, meal: [Size], pace: Size = ticks_per_press) -> List<Action?>? {
   var queue = Deque<Attempt>(), seen = Set<(Grub, Size, Bool)>()
   queue.push_back(Attempt { game: start, pressed: [] })
   while queue.pop_front() is some(attempt) {
@@ -39,8 +42,8 @@ pub fn play(start: Game, meal: [Size]) -> List<Action?>? {
     for press in presses {
       if not suits_meal(attempt.game, press, meal) { continue }
       var next = attempt
-      next.press(press)
-      while next.game.phase is :holding_on | :swinging(_) { next.press(none) }
+      next.press(press, pace)
+      while next.game.phase is :holding_on | :swinging(_) { next.press(none, pace) }
       position = (next.game.grub, next.game.yarn.bites(), next.game.yarn.is_unraveled())
       if next.game.phase is not :lost(_) and not seen.has(position) {
         seen.add(position)
@@ -61,8 +64,8 @@ fn suits_meal(game: Game, press: Action?, meal: [Size]) -> Bool {
   }
 }
 
-fn Attempt.press(edit self, press: Action?) {
+fn Attempt.press(edit self, press: Action?, pace: Size) {
   @pressed.push(press)
   if press is some(action) { @game.act(action) }
-  for _ in 0..ticks_per_press { @game.tick() }
+  for _ in 0..pace { @game.tick() }
 }

@@ -1,3 +1,4 @@
+import ./bot
 import ./color { Color }
 import ./helpers { cloth_of }
 
@@ -52,6 +53,17 @@ test "the longest leap needs its second move within 11 ticks of the jump" {
   chart = ["nnCn", "nnnn", "Cnnn"]
   expect landing(chart, "^>" + ".".repeat(11) + ">") == (2, 2)
   expect landing(chart, "^>" + ".".repeat(12) + ">") is none
+}
+
+test "every leap, and the walk over a gap, works at any steady pace up to the slowest" {
+  // A press may just miss a tick, so one more is allowed for.
+  pause = ".".repeat(each(0..=bot.slowest_pace + 1))
+  (ledge, columns) = each(("Cnn", 0), ("nCn", 1), ("nnC", 2))
+  leap = "^" + (pause + ">").repeat(columns)
+  expect landing([ledge, "nnn", "Cnn"], leap) == (columns, 2)
+  expect landing(["nnn", ledge, "Cnn"], leap) == (columns, 1)
+  expect landing(["C" + ledge[1..]], leap) == (columns, 0)
+  expect landing(["CnC"], ">" + pause + ">") == (2, 0)
 }
 
 test "stepping off a ledge uses one of those moves" {

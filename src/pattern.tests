@@ -36,9 +36,10 @@ test "par is the fewest bites that open a way up, and it's never 0" {
   expect can_be_opened(yarn, pattern.new_width, pattern.par, 0)
 }
 
-test "every sweater can be won at par, at four key presses a second" {
+test "every sweater can be won at par, at a steady 0.25 s to 0.4 s a press" {
   pattern = each(Pattern.all)
-  expect tick_time * bot.ticks_per_press == 250ms
+  pace = each(bot.ticks_per_press..=bot.slowest_pace)
+  expect tick_time * bot.ticks_per_press == 250ms and tick_time * bot.slowest_pace == 400ms
   expect bot.answer(pattern).size == pattern.par
-  expect bot.play(pattern.new_game(), bot.answer(pattern)) is not none
+  expect bot.play(pattern.new_game(), bot.answer(pattern), pace) is not none
 }

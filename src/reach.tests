@@ -1,4 +1,5 @@
 import random
+import ./bot
 import ./color { Color }
 import ./grub { Grub }
 import ./helpers { cloth_of }
@@ -20,8 +21,9 @@ test "a grub that lands on silk can only save itself on wool within two columns"
   expect reach.footholds.is_empty() and not reach.is_climbable()
 }
 
-// Tries every move at every tick, and returns all the stitches that the real grub ever stands on.
-fn explore(sweater: Cloth) -> Set<Spot> {
+// Tries every move, with `pace` ticks after each, and returns all the stitches that the real grub
+// stands on. At a pace of 0, any number of moves can come at any tick.
+fn explore(sweater: Cloth, pace: Size) -> Set<Spot> {
   start = Grub.above(landing(sweater), sweater)
   var seen = Set.of([start]), unexplored: List<Grub> = [start], footholds = Set<Spot>()
   while unexplored.pop() is some(grub) {
@@ -33,8 +35,10 @@ fn explore(sweater: Cloth) -> Set<Spot> {
         1 => next.step(:right, sweater)
         2 => next.jump(sweater)
         3 => next.drop(sweater)
-        else => next.tick(sweater)
+        else => if pace == 0 { next.tick(sweater) }
       }
+
+      for _ in 0..pace { next.tick(sweater) }
 
       if not next.has_fallen_off() and not seen.has(next) {
         seen.add(next)
@@ -47,13 +51,22 @@ fn explore(sweater: Cloth) -> Set<Spot> {
 }
 
 test "the footholds are exactly those that the grub can get to" {
-  var rng = random.new(each(0..300))
-  is_landing_woolly = each(true, false)
+  sweater = random_sweater(each(0..300), is_landing_woolly: each(true, false))
+  expect Reach.of(sweater).footholds == explore(sweater, 0)
+}
+
+// Every real sweater has a woolly hem to land on.
+test "at any human pace, the grub can get to all the footholds and no other wool" {
+  sweater = random_sweater(each(0..100), is_landing_woolly: true)
+  expect Reach.of(sweater).footholds == explore(sweater, each(1..=bot.slowest_pace))
+}
+
+fn random_sweater(seed: Int, is_landing_woolly: Bool) -> Cloth {
+  var rng = random.new(seed)
   stitches = List.filled_by(rng.between(1, 140), index => {
     is_woolly = if index == 0 { is_landing_woolly } else { rng.chance(0.25) }
     some(if is_woolly { Color.gold } else { Color.navy })
   })
 
-  sweater = Cloth { stitches, width: rng.between(1, 10), starts_at: :hem }
-  expect Reach.of(sweater).footholds == explore(sweater)
+  Cloth { stitches, width: rng.between(1, 10), starts_at: :hem }
 }
