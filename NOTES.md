@@ -7,7 +7,6 @@ SPEC.md is a short brief, so these were decided here:
 - **Can it nibble the baby's sweater?** No. It has to climb what it has made.
 
 These are for the owner to decide:
-- **Is four key presses a second a human pace?** The longest leap takes a jump and two taps within about 0.6 s, and the par answer of every sweater, even the first, is lost at a steady 0.3 s a press. The grub could hang longer at the top of a jump, which would make the game easier.
 - **Should the stars be kept?** Nothing is saved, and between attempts one q quits, though it's next to a and w. They could be saved, or q could ask first.
 - **Should a pause protect an attempt?** r, n and b throw a paused attempt away at once. They could be ignored, or ask first.
 - **Should capital letters work?** With Caps Lock on, no letter key does anything, though the rules card says "WASD". They could count as the small letters.
@@ -19,7 +18,8 @@ These are for the owner to decide:
 4. The preview shows every bite at once, and it's the sweater that I'll climb.
 5. A bite shifts only the later colors. What's already knitted never changes.
 6. I win only by riding the yarn across and climbing to the top.
-7. Every sweater can be won at a human pace, and none without a bite.
+7. Every sweater can be won at par at a steady 0.4 s a press, and at 0.25 s, and none without a bite.
+8. I can get to all the bright wool and none of the dull wool, however slowly the grub falls.
 
 ## Other rules
 - A sweater allows two bites more than its par. Nibbling at a hole or at thin air costs nothing.
@@ -29,6 +29,7 @@ These are for the owner to decide:
 - The ride takes 4 s at most, from Enter to the climb. The rest of the yarn is seen to unravel in order, and then the grub swings across.
 - It may ride to a sweater that has no way up. The climb has no time limit.
 - It can't leave a sweater by the sides, and ↓ does nothing on the bottom row.
+- Every leap, and the walk over a gap of one stitch, works at any steady pace up to 0.4 s a press. For that the grub hangs for 0.8 s at the top of a jump, unless there's wool to land on at once, and for 0.5 s after it steps off or drops through wool.
 - Stepping off a ledge is the first of its two moves in the air. ↓ cuts a jump short, and ↑ from the top row only hops.
 - The climb's close-up scrolls to keep the grub in sight, even in a jump at the collar or with ↓ held.
 - Nothing covers the heading. A jump that would reach it is drawn short.

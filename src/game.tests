@@ -87,7 +87,7 @@ test "a grub that waits on the last stitch is carried off with it" {
 }
 
 test "a grub that jumps as the last stitch goes misses the ride" {
-  expect game_of(sample).after("v" + "_".repeat(11) + ".....^___").phase == :lost(:fell)
+  expect game_of(sample).after("v" + "_".repeat(11) + ".....^____").phase == :lost(:fell)
 }
 
 test "the ride lands on the hem of the sweater that was previewed, whatever is pressed" {
@@ -102,7 +102,7 @@ test "the new sweater can't be nibbled" {
 }
 
 test "a gap that's too tall is closed by a bite, and the top row wins" {
-  climb = "!______^__^__^__<^__"
+  climb = "!______^___^___^___<^___"
   stuck = game_of(sample).after("v_" + climb)
   expect stuck.phase == :climbing and stuck.grub.underfoot().row == 1
   expect game_of(sample).after("v_x" + climb).phase == :won

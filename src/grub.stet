@@ -9,11 +9,12 @@ pub const jump_height = 2
 pub const moves_in_air = 2
 
 const ticks_per_row_up = 2
-const ticks_at_top = 9
-
-// The grub falls slowly enough for a player to nibble any stitch that it passes.
 const ticks_per_row_down = 5
-const ticks_to_lose_grip = 7
+
+// A slow player takes 8 ticks for a press. The grub hangs long enough for two of those after a
+// jump, and for one after it steps off or drops through wool, with a little to spare.
+const ticks_at_top = 16
+const ticks_to_lose_grip = 10
 
 pub table Side | step: Int {
   left         | -1

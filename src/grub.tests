@@ -39,6 +39,14 @@ test "it jumps two rows, through anything, and no higher" {
   expect landing(["C", "n", "n", "C"], "^") == (0, 0)
 }
 
+test "a jump to wool two rows up lands at the third tick, without hanging" {
+  cloth = cloth_of(["C", "n", "C"])
+  var grub = Grub.above(Spot { column: 0, row: 0 }, cloth)
+  grub.jump(cloth)
+  for _ in 0..3 { grub.tick(cloth) }
+  expect grub.is_standing() and grub.underfoot().row == 2
+}
+
 test "it can't jump again in the air" {
   expect landing(["C", "n", "n", "C"], "^.^.^.^.^") == (0, 0)
 }
@@ -49,10 +57,10 @@ test "it moves two columns in the air, however fast the presses come" {
   expect landing(["nnnC", "nnnn", "Cnnn"], moves + ">") is none
 }
 
-test "the longest leap needs its second move within 11 ticks of the jump" {
+test "the longest leap needs its second move within 18 ticks of the jump" {
   chart = ["nnCn", "nnnn", "Cnnn"]
-  expect landing(chart, "^>" + ".".repeat(11) + ">") == (2, 2)
-  expect landing(chart, "^>" + ".".repeat(12) + ">") is none
+  expect landing(chart, "^>" + ".".repeat(18) + ">") == (2, 2)
+  expect landing(chart, "^>" + ".".repeat(19) + ">") is none
 }
 
 test "every leap, and the walk over a gap, works at any steady pace up to the slowest" {
@@ -104,5 +112,5 @@ test "no key keeps it in the air for longer" {
     }
   }
 
-  expect ticks == if key == "v" { 2 } else { 17 }
+  expect ticks == if key == "v" { 2 } else { 24 }
 }

@@ -24,18 +24,20 @@ test "q quits, and the terminal is put back" {
 test "all the sweaters can be played through from the keyboard" {
   run_as_written()
   set_time_limit(120s)
+  pace = each(bot.ticks_per_press, bot.slowest_pace)
   var time = 1s
   for pattern in Pattern.all {
     Stdin.after(time, "\r")
     time += 1s
 
     // The first key starts the ticks, and the rest are kept clear of them.
-    for number, press in bot.play(pattern.new_game(), bot.answer(pattern)) else panic("no win") {
+    presses = bot.play(pattern.new_game(), bot.answer(pattern), pace) else panic("no win")
+    for number, press in presses {
       if press is some(action) {
         Stdin.after(if number == 0 { time } else { time + 10ms }, bot.key_for(action))
       }
 
-      time += tick_time * bot.ticks_per_press
+      time += tick_time * pace
     }
 
     time += 1s
