@@ -238,3 +238,16 @@ test "a slow player can walk over the gap in the fifth sweater's hem" {
   expect player.app.game.grub.is_standing()
     and player.app.game.grub.underfoot() == Spot { column: 3, row: 0 }
 }
+
+test "the game can be played with Caps Lock on" {
+  var player = Player.new()
+  player.press("NBS ")
+  screen = player.screen()
+  expect screen.contains("1/7") and screen.contains("●●○") and screen.contains("The way up is open")
+  player.press("D")
+  expect player.app.game.grub.spot.column == 1
+  player.press("P")
+  expect player.app.is_paused and not player.session.has_quit()
+  player.press("Q")
+  expect player.session.has_quit()
+}
