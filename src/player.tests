@@ -33,6 +33,13 @@ pub fn Player.press(edit self, keys: Str) {
   _ = @frame()
 }
 
+// Returns the player as it would be after these keys.
+pub fn Player.after(self, keys: Str) -> Player {
+  var player = self
+  player.press(keys)
+  player
+}
+
 // Presses these keys one at a time, and waits after each.
 pub fn Player.tap(edit self, keys: Str, pace: Duration) {
   for key in keys.chars {
@@ -55,4 +62,30 @@ pub fn Player.play(edit self, meal: [Size], until: fn(Game) -> Bool) {
     if press is some(action) { @press(bot.key_for(action)) }
     @wait(tick_time * bot.ticks_per_press)
   }
+}
+
+// Returns a player in each of a game's seven phases, in order. All of them have won a star.
+pub fn players_in_every_phase() -> List<Player> {
+  var player = Player.new()
+  player.play(bot.answer(:stripes), until: _ => false)
+  player.press("r")
+  var players: List<Player> = [player]
+  player.press("s ")
+  players.push(player)
+  player.tap("ss", 1s)
+  player.press("\r")
+  players.push(player)
+  while player.app.game.phase is :holding_on { player.wait(tick_time) }
+  players.push(player)
+  while player.app.game.phase is :swinging(_) { player.wait(tick_time) }
+  players.push(player)
+  player.play([], until: _ => false)
+  players.push(player)
+  player.press("ra")
+  player.wait(12s)
+  players.push(player)
+
+  expect players.map(each => each.app.game.phase)
+    is [:waiting, :fleeing(_), :holding_on, :swinging(_), :climbing, :won, :lost(_)]
+  players
 }

@@ -1,7 +1,7 @@
 import ./bot
 import ./cloth { Spot }
 import ./pattern { Pattern }
-import ./player { Player }
+import ./player { Player, players_in_every_phase }
 
 test "the screen shows both sweaters, with wool and silk in different textures" {
   var player = Player.new()
@@ -250,4 +250,20 @@ test "the game can be played with Caps Lock on" {
   expect player.app.is_paused and not player.session.has_quit()
   player.press("Q")
   expect player.session.has_quit()
+}
+
+test "every capital acts as its small letter, on every screen" {
+  set_time_limit(120s)
+  for player in players_in_every_phase() {
+    var cramped = player
+    cramped.session.resize((40, 10))
+    for before in [player, player.after("p"), cramped] {
+      differing = "ABCDEFGHIJKLMNOPQRSTUVWXYZ".char_list().filter(letter => {
+        (capital, small) = (before.after("{letter}"), before.after("{letter.lower_ascii()}"))
+        capital.app != small.app or capital.session.has_quit() != small.session.has_quit()
+      })
+
+      expect differing == []
+    }
+  }
 }
