@@ -9,7 +9,6 @@ SPEC.md is a short brief, so these were decided here:
 These are for the owner to decide:
 - **Should the stars be kept?** Nothing is saved, and between attempts one q quits, though it's next to a and w. They could be saved, or q could ask first.
 - **Should a pause protect an attempt?** r, n and b throw a paused attempt away at once. They could be ignored, or ask first.
-- **Should capital letters work?** With Caps Lock on, no letter key does anything, though the rules card says "WASD". They could count as the small letters.
 
 ## Rules that must always hold
 1. The baby's sweater has exactly the old stitches, in the order that they unravel, without the ones I ate.

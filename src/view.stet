@@ -35,7 +35,7 @@ pub fn show(edit app: App) {
       ui.text(
         "Please make the terminal at least {stage_columns} by {stage_rows}, or press q to quit."
       )
-      if ui.is_pressed(:char('q')) { ui.quit() }
+      if is_pressed(:char('q')) { ui.quit() }
       return
     }
 
@@ -47,21 +47,26 @@ pub fn show(edit app: App) {
   })
 }
 
+// A capital counts as its small letter, so that Caps Lock does no harm.
+fn is_pressed(key: Key) -> Bool {
+  ui.is_pressed(key) or (key is :char(letter) and ui.is_pressed(:char(letter.upper_ascii())))
+}
+
 fn handle_keys(edit app: App) {
   for (key, action) in actions {
-    if ui.is_pressed(key) { app.act(action) }
+    if is_pressed(key) { app.act(action) }
   }
 
-  if ui.is_pressed(:enter) { app.go_on() }
-  if ui.is_pressed(:char('r')) { app.restart() }
-  if ui.is_pressed(:char('p')) or ui.is_pressed(:char('?')) or ui.is_pressed(:escape) {
+  if is_pressed(:enter) { app.go_on() }
+  if is_pressed(:char('r')) { app.restart() }
+  if is_pressed(:char('p')) or is_pressed(:char('?')) or is_pressed(:escape) {
     if app.is_paused { app.resume() } else { app.pause() }
   }
 
   // A slip of the finger onto these keys shouldn't throw an attempt away.
-  if not app.is_running() and ui.is_pressed(:char('n')) { app.change_sweater(1) }
-  if not app.is_running() and ui.is_pressed(:char('b')) { app.change_sweater(-1) }
-  if ui.is_pressed(:char('q')) {
+  if not app.is_running() and is_pressed(:char('n')) { app.change_sweater(1) }
+  if not app.is_running() and is_pressed(:char('b')) { app.change_sweater(-1) }
+  if is_pressed(:char('q')) {
     if app.is_running() { app.pause() } else { ui.quit() }
   }
 }
