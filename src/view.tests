@@ -267,3 +267,14 @@ test "every capital acts as its small letter, on every screen" {
     }
   }
 }
+
+test "q after a win shows the rules and keeps the star, and only a second q quits" {
+  var player = Player.new()
+  player.play(bot.answer(:stripes), until: _ => false)
+  player.press("q")
+  expect not player.session.has_quit()
+  expect player.screen().contains("HAND-ME-DOWN")
+  player.press("\r")
+  expect player.screen().contains("Sweaters  ★ · ·")
+  expect not player.after("q").session.has_quit() and player.after("qq").session.has_quit()
+}
