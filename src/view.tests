@@ -278,3 +278,17 @@ test "q after a win shows the rules and keeps the star, and only a second q quit
   expect player.screen().contains("Sweaters  ★ · ·")
   expect not player.after("q").session.has_quit() and player.after("qq").session.has_quit()
 }
+
+test "no one key quits while the sweaters are in sight, and q on the rules card always does" {
+  set_time_limit(120s)
+  for player in players_in_every_phase() {
+    quitting = List
+      .filled_by(95, code => Char(u8(32 + code)))
+      .filter(key => { player.after("{key}").session.has_quit() })
+
+    expect quitting == []
+    var paused = player.after("q")
+    expect paused.screen().contains("HAND-ME-DOWN") and paused.after("q").session.has_quit()
+    expect paused.after("\r").app == player.app
+  }
+}
