@@ -7,7 +7,6 @@ SPEC.md is a short brief, so these were decided here:
 - **Can it nibble the baby's sweater?** No. It has to climb what it has made.
 
 These are for the owner to decide:
-- **Should the stars be kept?** Nothing is saved, and between attempts one q quits, though it's next to a and w. They could be saved, or q could ask first.
 - **Should a pause protect an attempt?** r, n and b throw a paused attempt away at once. They could be ignored, or ask first.
 
 ## Rules that must always hold
@@ -19,6 +18,7 @@ These are for the owner to decide:
 6. I win only by riding the yarn across and climbing to the top.
 7. Every sweater can be won at par at a steady 0.4 s a press, and at 0.25 s, and none without a bite.
 8. I can get to all the bright wool and none of the dull wool, however slowly the grub falls.
+9. While I can see the sweaters, one stray q never costs me an attempt or my stars.
 
 ## Other rules
 - A sweater allows two bites more than its par. Nibbling at a hole or at thin air costs nothing.

@@ -7,7 +7,7 @@ import ./pattern { Pattern }
 import ./reach { Reach }
 
 const keys_while_running = "←→ crawl  ↑ jump  ↓ drop  Space nibble  Enter ride  r retry  p pause"
-const keys_at_rest = "←→ crawl  ↑ jump  ↓ drop  Space nibble  n/b sweater  r retry  ? rules  q quit"
+const keys_at_rest = "←→ crawl  ↑ jump  ↓ drop  Space nibble  n/b sweater  r retry  ? rules"
 
 pub fn draw_header(edit frame: Frame, app: App, reach: Reach) {
   frame.put(1, 0, "{Int(app.pattern) + 1}/{Pattern.all.size}", muted.on(night))

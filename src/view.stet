@@ -66,8 +66,10 @@ fn handle_keys(edit app: App) {
   // A slip of the finger onto these keys shouldn't throw an attempt away.
   if not app.is_running() and is_pressed(:char('n')) { app.change_sweater(1) }
   if not app.is_running() and is_pressed(:char('b')) { app.change_sweater(-1) }
+
+  // Quitting loses the stars, so it's only done from the rules card.
   if is_pressed(:char('q')) {
-    if app.is_running() { app.pause() } else { ui.quit() }
+    if app.is_paused { ui.quit() } else { app.pause() }
   }
 }
 
