@@ -292,3 +292,14 @@ test "no one key quits while the sweaters are in sight, and q on the rules card 
     expect paused.after("\r").app == player.app
   }
 }
+
+test "n and b leave a paused attempt alone, but r still starts over" {
+  var player = Player.new()
+  player.press("s pnbn")
+  keys = player.screen().lines()[23]
+  player.press("p")
+  expect player.app.pattern == :stripes and player.app.game.yarn.bites() == 1
+  expect not keys.contains("n/b")
+  player.press("prn")
+  expect player.app.pattern == :heart and player.app.game.yarn.bites() == 0
+}
