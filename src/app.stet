@@ -19,6 +19,11 @@ pub type App {
   // The close-up never loses sight of the grub, whether a tick or a key moved it.
   claim if @game.phase is :climbing | :won { @camera.shows(@game.grub.spot.row) }
 
+  // From an attempt's first move until it's won or lost, the sweater stays, even in a pause.
+  claim every method {
+    if old @game.phase is not (:waiting | :won | :lost(_)) { @pattern == old @pattern }
+  }
+
   // Only a win changes a score, and only its own sweater's, for the better.
   claim every method {
     every pattern: Pattern {

@@ -303,3 +303,20 @@ test "n and b leave a paused attempt alone, but r still starts over" {
   player.press("prn")
   expect player.app.pattern == :heart and player.app.game.yarn.bites() == 0
 }
+
+test "n and b do nothing during an attempt, paused or not, and never cost a star" {
+  set_time_limit(120s)
+  for player in players_in_every_phase() {
+    for before in [player, player.after("p")] {
+      for (key, neighbor) in [("n", Pattern.heart), ("b", Pattern.snow)] {
+        app = before.after(key).app
+        if before.app.game.phase is :waiting | :won | :lost(_) {
+          expect app.pattern == neighbor and app.fewest_bites.get(:stripes) == 1
+        } else {
+          is_unchanged = app == before.app
+          expect is_unchanged
+        }
+      }
+    }
+  }
+}
