@@ -6,9 +6,6 @@ SPEC.md is a short brief, so these were decided here:
 - **Are the sleeves knitted?** No. Each sweater has one width, so its stitches make a rectangle, and the sleeves are only a shadow behind it.
 - **Can it nibble the baby's sweater?** No. It has to climb what it has made.
 
-These are for the owner to decide:
-- **Should a pause protect an attempt?** r, n and b throw a paused attempt away at once. They could be ignored, or ask first.
-
 ## Rules that must always hold
 1. The baby's sweater has exactly the old stitches, in the order that they unravel, without the ones I ate.
 2. The yarn goes back and forth, at each sweater's own width.
@@ -18,7 +15,7 @@ These are for the owner to decide:
 6. I win only by riding the yarn across and climbing to the top.
 7. Every sweater can be won at par at a steady 0.4 s a press, and at 0.25 s, and none without a bite.
 8. I can get to all the bright wool and none of the dull wool, however slowly the grub falls.
-9. While I can see the sweaters, one stray q never costs me an attempt or my stars.
+9. While I can see the sweaters, one stray n, b or q never costs me an attempt or my stars.
 
 ## Other rules
 - A sweater allows two bites more than its par. Nibbling at a hole or at thin air costs nothing.
@@ -36,6 +33,6 @@ These are for the owner to decide:
 - The `><` mark has a color that neither the grub nor any stitch has.
 - Both sweaters' sleeves are plain shadow.
 - The bottom line names only keys that are of use in that part of the game, or in that pause.
-- Any sweater can be chosen with n and b, except while an attempt is running. A paused one is given up.
+- Any sweater can be chosen with n and b, except from an attempt's first move until it's won or lost, paused or not. r always starts over, and a pause stays paused.
 - A win at par earns ★, and any other win ☆. Nothing is saved when the program ends.
 - Time stops while the terminal is too small.

@@ -52,10 +52,11 @@ pub fn App.pause(edit self) { @is_paused = true }
 
 pub fn App.resume(edit self) { @is_paused = false }
 
-// Returns whether time matters, which is also when the player has an attempt to lose.
-pub fn App.is_running(self) -> Bool {
-  not @is_paused and @game.phase is not (:waiting | :won | :lost(_))
-}
+// Returns whether the player has an attempt to lose, which a pause doesn't change.
+pub fn App.is_mid_attempt(self) -> Bool { @game.phase is not (:waiting | :won | :lost(_)) }
+
+// Returns whether time matters.
+pub fn App.is_running(self) -> Bool { not @is_paused and @is_mid_attempt() }
 
 pub fn App.act(edit self, action: Action) {
   claim if old @is_paused { identical(self, old self) } else { @has_scored() }
@@ -92,10 +93,22 @@ pub fn App.go_on(edit self) {
   }
 }
 
-pub fn App.restart(edit self) { @change_sweater(0) }
+pub fn App.restart(edit self) {
+  @game = @pattern.new_game()
+  @camera = Camera.new()
+}
 
 // Starts a later or an earlier sweater. The first comes after the last.
 pub fn App.change_sweater(edit self, offset: Int) {
+  // A slip of the finger never throws an attempt away.
+  claim if old @game.phase is :waiting | :won | :lost(_) {
+    Int(@pattern) == (Int(old @pattern) + offset).floor_mod(Pattern.all.size)
+      and @game.phase is :waiting
+  } else {
+    identical(self, old self)
+  }
+
+  if @is_mid_attempt() { return }
   @pattern = Pattern.all[(Int(@pattern) + offset).floor_mod(Pattern.all.size)]
   @game = @pattern.new_game()
   @camera = Camera.new()

@@ -25,7 +25,7 @@ pub fn draw_header(edit frame: Frame, app: App, reach: Reach) {
 
 pub fn draw_footer(edit frame: Frame, app: App, reach: Reach) {
   frame.put(1, frame.rows - 2, advice(app.game, reach), white.on(night))
-  keys = if app.is_running() { keys_while_running } else { keys_at_rest }
+  keys = if app.is_mid_attempt() { keys_while_running } else { keys_at_rest }
   frame.put(1, frame.rows - 1, keys, muted.on(night))
 }
 

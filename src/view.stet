@@ -63,9 +63,8 @@ fn handle_keys(edit app: App) {
     if app.is_paused { app.resume() } else { app.pause() }
   }
 
-  // A slip of the finger onto these keys shouldn't throw an attempt away.
-  if not app.is_running() and is_pressed(:char('n')) { app.change_sweater(1) }
-  if not app.is_running() and is_pressed(:char('b')) { app.change_sweater(-1) }
+  if is_pressed(:char('n')) { app.change_sweater(1) }
+  if is_pressed(:char('b')) { app.change_sweater(-1) }
 
   // Quitting loses the stars, so it's only done from the rules card.
   if is_pressed(:char('q')) {
