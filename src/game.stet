@@ -6,6 +6,9 @@ import ./reach { has_every_foothold, is_confined }
 import ./yarn { Yarn }
 
 pub const tick_time = 50ms
+
+// The ride pulls what's left of the yarn, this many stitches at a tick, and then swings across.
+const ride_stitches_per_tick = 4
 pub const swing_ticks = 36
 
 // `appetite` is how many stitches the grub can eat.
@@ -260,7 +263,11 @@ pub fn Game.tick(edit self) {
   match @phase {
     :waiting | :won | :lost(_) => {}
     :fleeing(ticks) => @flee(ticks + 1)
-    :holding_on => if @yarn.is_unraveled() { @phase = :swinging(0) } else { @yarn.pull() }
+    :holding_on => if @yarn.is_unraveled() {
+      @phase = :swinging(0)
+    } else {
+      @yarn.pull(min(ride_stitches_per_tick, @yarn.stitches.size - @yarn.pulled))
+    }
     :swinging(ticks) if ticks < swing_ticks => @phase = :swinging(ticks + 1)
     :swinging(_) => {
       sweater = @new_sweater()

@@ -1,5 +1,6 @@
 import ./bot
 import ./cloth { Spot }
+import ./game { tick_time }
 import ./pattern { Pattern }
 import ./player { Player, players_in_every_phase }
 
@@ -72,7 +73,7 @@ test "Enter on the loose end swings the grub across, to a close-up that follows 
 
   expect player.cells(18, 5, 8) == ":))" and player.cells(21, 6, 19) == "╰~~ loose end"
   player.press("\r")
-  player.wait(7500ms)
+  player.wait(2500ms)
   expect player.app.game.phase is :swinging(_) and player.screen().contains("((:~")
   player.wait(2s)
   expect player.cells(18, 36, 39) == ":))" and player.cells(19, 74, 76) == ":)"
@@ -84,6 +85,40 @@ test "Enter on the loose end swings the grub across, to a close-up that follows 
   }
 
   expect player.app.game.grub.underfoot().row == 4 and player.cells(14, 30, 33) == ":))"
+}
+
+test "the ride shows the rest unravel and the swing, and ends within 4 s on the last preview" {
+  pattern = each(Pattern.all)
+  var player = Player.new()
+  player.press("n".repeat(Int(pattern)))
+
+  // With ↓ held, the grub is at the hem before a stitch has gone, which makes the longest ride.
+  if each(true, false) {
+    player.tap("s".repeat(9), tick_time)
+    expect player.app.game.yarn.pulled == 0
+  } else {
+    player.play(
+      bot.answer(pattern),
+      until: game => game.can_ride() and game.yarn.bites() == pattern.par,
+    )
+  }
+
+  previewed = player.app.game.new_sweater()
+  player.press("\r")
+  var swing_frames = 0
+  for _ in 0..4s.ms() / tick_time.ms() {
+    pulled = player.app.game.yarn.pulled
+    player.wait(tick_time)
+    expect player.app.game.yarn.pulled - pulled <= 4
+    if player.screen().contains("((:") and player.app.game.phase is :swinging(_) {
+      swing_frames += 1
+    }
+  }
+
+  expect tick_time * swing_frames >= 1500ms
+  expect player.screen()
+    .contains(if player.app.game.yarn.bites() > 0 { "Now climb" } else { "no way up" })
+  expect player.app.game.phase is :climbing and player.app.game.new_sweater() == previewed
 }
 
 test "the advice follows the way up, from the collar to the climb" {
@@ -217,7 +252,7 @@ test "a slow player can make the first sweater's longest leap, and a third move 
   (keys, pace) = each(("wdd", 100ms), ("wdd", 250ms), ("wdd", 300ms), ("wdd", 400ms), ("wddd", 0ms))
   var player = Player.new()
   player.tap("s ss\r", 1s)
-  player.wait(9s)
+  player.wait(4s)
   for leap in ["aaaa", "w", "aa", "wa", "wd"] {
     player.press(leap)
     player.wait(1500ms)

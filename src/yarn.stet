@@ -79,11 +79,11 @@ pub fn Yarn.new_sweater(self, width: Width) -> Cloth {
   Cloth { stitches: kept.map(stitch => some(stitch.color)), width, starts_at: :hem }
 }
 
-pub fn Yarn.pull(edit self) {
-  require not @is_unraveled()
-  claim @stitches == old @stitches and @pulled == old @pulled + 1
+pub fn Yarn.pull(edit self, count: Size = 1) {
+  require count <= @stitches.size - @pulled
+  claim @stitches == old @stitches and @pulled == old @pulled + count
 
-  @pulled += 1
+  @pulled += count
 }
 
 pub fn Yarn.bite(edit self, index: Size) {
