@@ -18,7 +18,7 @@ test "q quits, and the terminal is put back" {
   run_as_written()
   Stdin.after(2s, "q")
   expect main() == 0 and Terminal.mode is :normal
-  expect Stdout.out.contains("nibble")
+  expect Stdout.out.contains("Nibble out")
 }
 
 test "all the sweaters can be played through from the keyboard" {

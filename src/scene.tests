@@ -200,6 +200,11 @@ fn check_screen(edit player: Player) {
   screen = Screen.of(frame)
   phase = player.app.game.phase
   check_heading(frame.text().lines()[0], player.app)
+  if phase is :holding_on | :swinging(_) | :climbing | :won {
+    keys = frame.text().lines()[23]
+    expect not keys.contains("nibble") and not keys.contains("ride")
+  }
+
   if phase is :swinging(_) {
     check_swing(screen, player.app)
   } else {

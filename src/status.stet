@@ -1,13 +1,10 @@
 // The lines of text above and below the sweaters.
 import extra/tui { Frame }
 import ./app { App }
-import ./game { Game }
+import ./game { Game, Phase }
 import ./palette { amber, grub_green, muted, night, white }
 import ./pattern { Pattern }
 import ./reach { Reach }
-
-const keys_while_running = "←→ crawl  ↑ jump  ↓ drop  Space nibble  Enter ride  r retry  p pause"
-const keys_at_rest = "←→ crawl  ↑ jump  ↓ drop  Space nibble  n/b sweater  r retry  ? rules"
 
 pub fn draw_header(edit frame: Frame, app: App, reach: Reach) {
   frame.put(1, 0, "{Int(app.pattern) + 1}/{Pattern.all.size}", muted.on(night))
@@ -25,8 +22,27 @@ pub fn draw_header(edit frame: Frame, app: App, reach: Reach) {
 
 pub fn draw_footer(edit frame: Frame, app: App, reach: Reach) {
   frame.put(1, frame.rows - 2, advice(app.game, reach), white.on(night))
-  keys = if app.is_mid_attempt() { keys_while_running } else { keys_at_rest }
+  keys = if app.is_paused { keys_in_pause(app.game.phase) } else { keys_in_play(app.game.phase) }
   frame.put(1, frame.rows - 1, keys, muted.on(night))
+}
+
+fn keys_in_play(phase: Phase) -> Str {
+  match phase {
+    :waiting => "←→ crawl  ↑ jump  ↓ drop  Space nibble  n/b sweater  ? rules"
+    :fleeing(_) => "←→ crawl  ↑ jump  ↓ drop  Space nibble  Enter ride  r retry  p pause"
+    :holding_on | :swinging(_) => "r retry  p pause"
+    :climbing => "←→ crawl  ↑ jump  ↓ drop  r retry  p pause"
+    :won => "Enter next  n/b sweater  r retry  ? rules"
+    :lost(_) => "Enter retry  n/b sweater  ? rules"
+  }
+}
+
+fn keys_in_pause(phase: Phase) -> Str {
+  match phase {
+    :waiting => "Enter play  n/b sweater  q quit"
+    :fleeing(_) | :holding_on | :swinging(_) | :climbing => "Enter play  r retry  q quit"
+    :won | :lost(_) => "Enter play  n/b sweater  r retry  q quit"
+  }
 }
 
 // Says what the player should do next.

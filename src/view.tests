@@ -355,3 +355,23 @@ test "n and b do nothing during an attempt, paused or not, and never cost a star
     }
   }
 }
+
+// Returns the first word of each entry in the bottom line.
+fn offered_keys(take player: Player) -> Text {
+  player.screen().lines()[23].trim().split_text("  ").map(entry => entry.cut(' ').0).join(" ")
+}
+
+test "the bottom line names only the keys that are of use, in each phase and in its pause" {
+  offers = players_in_every_phase()
+    .map(player => { (offered_keys(player), offered_keys(player.after("p"))) })
+
+  expect offers == [
+    ("←→ ↑ ↓ Space n/b ?", "Enter n/b q"),
+    ("←→ ↑ ↓ Space Enter r p", "Enter r q"),
+    ("r p", "Enter r q"),
+    ("r p", "Enter r q"),
+    ("←→ ↑ ↓ r p", "Enter r q"),
+    ("Enter n/b r ?", "Enter n/b r q"),
+    ("Enter n/b ?", "Enter n/b r q"),
+  ]
+}
