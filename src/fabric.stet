@@ -2,7 +2,7 @@
 import extra/tui { Frame, Style }
 import ./cloth { Cloth, Spot }
 import ./color { Color }
-import ./palette { Rgb, dye, night, shadow, white }
+import ./palette { dye, night, shadow, white }
 
 // How many of the screen's columns and rows a stitch takes.
 pub table Gauge | columns: Int | rows: Int {
@@ -65,27 +65,11 @@ fn mirrored(line: Str) -> Text {
 }
 
 // The sleeves have no stitches, and are only there to make a rectangle look like a sweater. They're
-// tinted like the silk beside them, if that's between `from` and `to` along the yarn.
-pub fn draw_sleeves(edit frame: Frame, placement: Placement, cloth: Cloth, from: Size, to: Size) {
-  top_row = cloth.height() - 1
-  (right, top) = placement.corner(Spot { column: cloth.width, row: top_row })
+// plain shadow, so that they don't look like somewhere to crawl.
+pub fn draw_sleeves(edit frame: Frame, placement: Placement, cloth: Cloth) {
+  (right, top) = placement.corner(Spot { column: cloth.width, row: cloth.height() - 1 })
   for below, line in sleeve(placement.gauge) {
-    row = top_row - below / placement.gauge.rows
-    style = sleeve_tint(cloth, row, from, to).on(night)
-    frame.put(placement.left - line.char_count(), top + below, line, style)
-    frame.put(right, top + below, mirrored(line), style)
+    frame.put(placement.left - line.char_count(), top + below, line, shadow.on(night))
+    frame.put(right, top + below, mirrored(line), shadow.on(night))
   }
-}
-
-fn sleeve_tint(cloth: Cloth, row: Int, from: Size, to: Size) -> Rgb {
-  var tint = shadow
-  for column in 0..cloth.width {
-    index = cloth.index_at(Spot { column, row }) else continue
-    if from <= index < to and cloth.stitches[index] is some(color) {
-      if not color.is_woolly { return dye(color).toward(night, 25) }
-      tint = dye(color).toward(night, 65)
-    }
-  }
-
-  tint
 }

@@ -11,7 +11,7 @@ pub fn draw_preview(edit frame: Frame, placement: Placement, game: Game, reach: 
   sweater = game.new_sweater()
   knitted = game.yarn.knitted()
   bite = game.marked_stitch()
-  draw_sleeves(edit frame, placement, sweater, 0, knitted)
+  draw_sleeves(edit frame, placement, sweater)
   for index, stitch in sweater.stitches {
     color = stitch else continue
     spot = sweater.spot_of(index)

@@ -93,7 +93,7 @@ fn draw_climb(edit frame: Frame, game: Game, camera: Camera) {
 
   // It has a frame of its own, which cuts off the rows that are out of sight.
   var close_up = dark_frame(strand_column, hem_row)
-  draw_sleeves(edit close_up, placement, sweater, 0, sweater.stitches.size)
+  draw_sleeves(edit close_up, placement, sweater)
   for index, stitch in sweater.stitches {
     if stitch is some(color) {
       draw_stitch(edit close_up, placement, sweater.spot_of(index), color)
@@ -107,7 +107,7 @@ fn draw_climb(edit frame: Frame, game: Game, camera: Camera) {
 
 fn draw_old_sweater(edit frame: Frame, game: Game) {
   sweater = game.old_sweater()
-  draw_sleeves(edit frame, old_placement, sweater, game.yarn.pulled, sweater.stitches.size)
+  draw_sleeves(edit frame, old_placement, sweater)
   for index, stitch in sweater.stitches {
     color = stitch else continue
     spot = sweater.spot_of(index)

@@ -7,8 +7,9 @@ import ./bot
 import ./cloth { Spot }
 import ./game { tick_time }
 import ./helpers { knit_by_hand }
+import ./palette { night, shadow }
 import ./pattern { Pattern }
-import ./player { Player }
+import ./player { Player, players_in_every_phase }
 import ./reach { Reach }
 import ./screen { Area, Screen }
 
@@ -334,4 +335,12 @@ test "the grub stays in the close-up when a held key repeats between two ticks" 
   }
 
   expect player.app.game.grub.spot.row == 1
+}
+
+test "the sleeves are plain shadow in every phase" {
+  var players = players_in_every_phase()
+  for edit player in players {
+    sleeves = player.frame().runs().flat_map(runs => runs.filter(run => run.text.contains("█")))
+    expect not sleeves.is_empty() and sleeves.all(run => run.style == shadow.on(night))
+  }
 }
