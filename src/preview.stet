@@ -4,7 +4,7 @@ import extra/tui { Frame }
 import ./cloth { Cloth, Spot }
 import ./fabric { Placement, draw_sleeves, draw_stitch }
 import ./game { Game }
-import ./palette { dye, grub_green, night }
+import ./palette { dye, mark_blue, night }
 import ./reach { Reach }
 
 pub fn draw_preview(edit frame: Frame, placement: Placement, game: Game, reach: Reach) {
@@ -17,7 +17,7 @@ pub fn draw_preview(edit frame: Frame, placement: Placement, game: Game, reach: 
     spot = sweater.spot_of(index)
     hue = dye(color)
     if index == bite {
-      placement.put(edit frame, spot, ["><"], night.on(grub_green, bold: true))
+      placement.put(edit frame, spot, ["><"], night.on(mark_blue, bold: true))
     } else if color.is_woolly {
       is_in_reach = reach.footholds.has(spot)
 

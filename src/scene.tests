@@ -344,3 +344,12 @@ test "the sleeves are plain shadow in every phase" {
     expect not sleeves.is_empty() and sleeves.all(run => run.style == shadow.on(night))
   }
 }
+
+test "the >< mark has a color that neither the grub nor any stitch has, on any color terminal" {
+  support: ColorSupport = each(:ansi16, :ansi256, :true_color)
+  var player = Player.new()
+  player.press("n".repeat(each(0..Pattern.all.size)) + "s")
+  mark = new_spot(player.app, edible_place(player.app) else panic("there's nothing to eat"))
+  screen = Screen.on_terminal(player.frame(), support)
+  expect screen.marks_backed_like(preview_area(player.app), mark) == "><"
+}

@@ -3,7 +3,7 @@ import colors { ColorSupport }
 import extra/tui
 import ./cloth { Spot }
 import ./color { Color }
-import ./palette { Rgb, dye, grub_green, night, white }
+import ./palette { Rgb, dye, grub_green, mark_blue, night, white }
 
 data Cell { mark: Char, style: tui.Style }
 
@@ -73,6 +73,19 @@ pub fn Screen.look(self, area: Area, spot: Spot) -> Text {
   look
 }
 
+// Returns all that's written, anywhere on the screen, on the same background as this spot.
+pub fn Screen.marks_backed_like(self, area: Area, spot: Spot) -> Text {
+  paper = @cells(area, spot)[0].style.background
+  var marks = ""
+  for row in @rows {
+    for cell in row {
+      if cell.style.background == paper { marks.push_char(cell.mark) }
+    }
+  }
+
+  marks
+}
+
 // Returns the spots where the grub is drawn.
 pub fn Screen.grubs(self, area: Area) -> List<Spot> {
   var spots = List<Spot>()
@@ -102,7 +115,10 @@ fn Screen.cells(self, area: Area, spot: Spot) -> List<Cell> {
 // Returns the letter of the yarn that a cell is colored with, if its texture suits that yarn.
 fn letter_of(cell: Cell) -> Char {
   if cell.style.background == night.on(night).background { return ' ' }
-  if cell.style.background == night.on(grub_green).background { return '@' }
+  if [grub_green, mark_blue].any(cover => cell.style.background == night.on(cover).background) {
+    return '@'
+  }
+
   [color] = Color.all.filter(each => is_shade_of(each, cell.style.background)) else return '?'
 
   // The bold ink on a stitch that's coming loose is a warning, and not yarn.
