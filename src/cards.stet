@@ -4,7 +4,7 @@ import ./app { App }
 import ./color { Color }
 import ./game { Loss }
 import ./grub { Grub }
-import ./palette { alarm, dye, grub_green, muted, night, shadow, white }
+import ./palette { alarm, dye, grub_green, muted, night, shadow, stitch_style, white }
 import ./pattern { Pattern, chart_height }
 
 const plain = white.on(shadow)
@@ -28,8 +28,7 @@ fn draw_card(edit frame: Frame, center: Int, top: Int, lines: [List<Run>]) {
 
 fn swatches(is_woolly: Bool) -> List<Run> {
   Color.all.filter(color => color.is_woolly == is_woolly).map(color => {
-    hue = dye(color)
-    Run { text: if is_woolly { "▓▓" } else { `\/` }, style: hue.toward(white, 20).on(hue) }
+    Run { text: if is_woolly { "▓▓" } else { `\/` }, style: stitch_style(color, :swatch) }
   })
 }
 

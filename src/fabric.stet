@@ -2,7 +2,7 @@
 import extra/tui { Frame, Style }
 import ./cloth { Cloth, Spot }
 import ./color { Color }
-import ./palette { dye, night, shadow, white }
+import ./palette { night, shadow, stitch_style }
 
 // How many of the screen's columns and rows a stitch takes.
 pub table Gauge | columns: Int | rows: Int {
@@ -32,13 +32,7 @@ table texture(gauge: Gauge, is_woolly: Bool) -> List<Str> {
 }
 
 pub fn draw_stitch(edit frame: Frame, placement: Placement, spot: Spot, color: Color) {
-  hue = dye(color)
-  style = if color.is_woolly {
-    hue.on(hue.toward(night, 45))
-  } else {
-    hue.toward(white, 14).on(hue)
-  }
-
+  style = stitch_style(color, :knitted)
   placement.put(edit frame, spot, texture(placement.gauge, color.is_woolly), style)
 }
 

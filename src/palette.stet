@@ -48,6 +48,25 @@ pub fn Rgb.on(self, background: Rgb, bold: Bool = false) -> Style {
   }
 }
 
+// The ways that a stitch is drawn. A swatch is on the rules card, and the last five are in the
+// preview, where wool is bright or dull, and silk may be unknitted.
+pub type Look = knitted | loose | swatch | bright | bright_arrow | dull | dull_arrow | unknitted
+
+pub fn stitch_style(color: Color, look: Look) -> Style {
+  hue = dye(color)
+  match look {
+    :knitted if color.is_woolly => hue.on(hue.toward(night, 45))
+    :knitted => hue.toward(white, 14).on(hue)
+    :loose => alarm.on(hue.toward(night, 30), bold: true)
+    :swatch => hue.toward(white, 20).on(hue)
+    :bright => hue.on(hue.toward(night, 30))
+    :bright_arrow => night.on(hue.toward(night, 8))
+    :dull => hue.on(hue.toward(night, 68))
+    :dull_arrow => night.on(hue.toward(night, 53))
+    :unknitted => hue.on(hue.toward(night, 55))
+  }
+}
+
 // The colors of the yarn need a dark background, whatever the terminal's is.
 pub fn dark_frame(columns: Size, rows: Size) -> Frame {
   var frame = Frame.new((columns, rows))

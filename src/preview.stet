@@ -4,7 +4,7 @@ import extra/tui { Frame }
 import ./cloth { Cloth, Spot }
 import ./fabric { Placement, draw_sleeves, draw_stitch }
 import ./game { Game }
-import ./palette { dye, mark_blue, night }
+import ./palette { Look, mark_blue, night, stitch_style }
 import ./reach { Reach }
 
 pub fn draw_preview(edit frame: Frame, placement: Placement, game: Game, reach: Reach) {
@@ -15,24 +15,21 @@ pub fn draw_preview(edit frame: Frame, placement: Placement, game: Game, reach: 
   for index, stitch in sweater.stitches {
     color = stitch else continue
     spot = sweater.spot_of(index)
-    hue = dye(color)
     if index == bite {
       placement.put(edit frame, spot, ["><"], night.on(mark_blue, bold: true))
     } else if color.is_woolly {
       is_in_reach = reach.footholds.has(spot)
-
-      // Dull wool keeps its pale ink. In 16 colors, a darker one would merge with its background.
-      (fill, darkness) = if is_in_reach { ("▓▓", 30) } else { ("░░", 68) }
-      placement.put(edit frame, spot, [fill], hue.on(hue.toward(night, darkness)))
+      (fill, look) = if is_in_reach { ("▓▓", Look.bright) } else { ("░░", Look.dull) }
+      placement.put(edit frame, spot, [fill], stitch_style(color, look))
       if bite is some(eaten) and eaten < index {
         arrow = slide_arrow(spot, sweater.spot_of(index - 1))
-        backing = if is_in_reach { hue.toward(night, 8) } else { hue.toward(night, 53) }
-        placement.put(edit frame, spot, [arrow], night.on(backing))
+        style = stitch_style(color, if is_in_reach { :bright_arrow } else { :dull_arrow })
+        placement.put(edit frame, spot, [arrow], style)
       }
     } else if index < knitted {
       draw_stitch(edit frame, placement, spot, color)
     } else {
-      placement.put(edit frame, spot, [" ·"], hue.on(hue.toward(night, 55)))
+      placement.put(edit frame, spot, [" ·"], stitch_style(color, :unknitted))
     }
   }
 }

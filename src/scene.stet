@@ -6,7 +6,7 @@ import ./color { Color }
 import ./fabric { Gauge, Placement, draw_sleeves, draw_stitch }
 import ./game { Game, landing, swing_ticks }
 import ./grub { Grub, Side }
-import ./palette { alarm, dark_frame, dye, grub_green, muted, night, white }
+import ./palette { dark_frame, dye, grub_green, muted, night, stitch_style, white }
 import ./preview { draw_preview }
 import ./reach { Reach }
 
@@ -112,7 +112,7 @@ fn draw_old_sweater(edit frame: Frame, game: Game) {
     color = stitch else continue
     spot = sweater.spot_of(index)
     if game.phase is not :waiting and index < game.yarn.pulled + loose_stitches {
-      style = alarm.on(dye(color).toward(night, 30), bold: true)
+      style = stitch_style(color, :loose)
       old_placement.put(
         edit frame,
         spot,
