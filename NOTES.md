@@ -29,9 +29,9 @@ SPEC.md is a short brief, so these were decided here:
 - Stepping off a ledge is the first of its two moves in the air. ↓ cuts a jump short, and ↑ from the top row only hops.
 - The climb's close-up scrolls to keep the grub in sight, even in a jump at the collar or with ↓ held.
 - Nothing covers the heading. A jump that would reach it is drawn short.
-- Wool, wool that's out of reach and silk look different on any terminal, even with 16 colors or none. With 16 colors too, all wool is clearly paler than any silk.
+- Wool, wool that's out of reach and silk look different on any terminal, even with 16 colors or none. With 16 colors too, all wool is clearly paler than any silk, which is thin colored marks on black there.
 - The `><` mark has a color that neither the grub nor any stitch has.
-- Both sweaters' sleeves are plain shadow.
+- Both sweaters' sleeves are plain shadow, which 16 colors show as the background.
 - The bottom line names only keys that are of use in that part of the game, or in that pause.
 - Any sweater can be chosen with n and b, except from an attempt's first move until it's won or lost, paused or not. r always starts over, and a pause stays paused.
 - A win at par earns ★, and any other win ☆. Nothing is saved when the program ends.

@@ -1,4 +1,5 @@
 // The boxes that are laid over the game: the rules, and how an attempt ended.
+import colors { ColorSupport }
 import extra/tui { Frame, Run, Style }
 import ./app { App }
 import ./color { Color }
@@ -26,22 +27,22 @@ fn draw_card(edit frame: Frame, center: Int, top: Int, lines: [List<Run>]) {
   frame.put(left, top + 1 + lines.size, "╰{"╌".repeat(width)}╯", quiet)
 }
 
-fn swatches(is_woolly: Bool) -> List<Run> {
+fn swatches(is_woolly: Bool, support: ColorSupport) -> List<Run> {
   Color.all.filter(color => color.is_woolly == is_woolly).map(color => {
-    Run { text: if is_woolly { "▓▓" } else { `\/` }, style: stitch_style(color, :swatch) }
+    Run { text: if is_woolly { "▓▓" } else { `\/` }, style: stitch_style(color, :swatch, support) }
   })
 }
 
-pub fn draw_rules(edit frame: Frame) {
+pub fn draw_rules(edit frame: Frame, support: ColorSupport) {
   grub = Run { text: "((:", style: night.on(grub_green, bold: true) }
   lines = [
     line("MOTH IN THE HAND-ME-DOWN", golden),
     line(""),
     line("You're a grub ") + [grub] + line(" on a sweater that's being unraveled into a baby's."),
     line("Pale wool ")
-      + swatches(true)
+      + swatches(true, support)
       + line(" holds you. Dark silk ")
-      + swatches(false)
+      + swatches(false, support)
       + line(" doesn't."),
     line(""),
     line("1. Keep below the vanishing row."),

@@ -1,4 +1,5 @@
 // Draws a cloth as knitting.
+import colors { ColorSupport }
 import extra/tui { Frame, Style }
 import ./cloth { Cloth, Spot }
 import ./color { Color }
@@ -31,8 +32,14 @@ table texture(gauge: Gauge, is_woolly: Bool) -> List<Str> {
   :fine   | false => [`\/`]
 }
 
-pub fn draw_stitch(edit frame: Frame, placement: Placement, spot: Spot, color: Color) {
-  style = stitch_style(color, :knitted)
+pub fn draw_stitch(
+  edit frame: Frame,
+  placement: Placement,
+  spot: Spot,
+  color: Color,
+  support: ColorSupport,
+) {
+  style = stitch_style(color, :knitted, support)
   placement.put(edit frame, spot, texture(placement.gauge, color.is_woolly), style)
 }
 

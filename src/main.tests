@@ -2,6 +2,7 @@
 import sockets { FakeSignals }
 import system { FakeEnv, FakeLog, FakeStdin, FakeStdout }
 import unix { FakeTerminal }
+import extra/tui
 import ./bot
 import ./game { tick_time }
 import ./pattern { Pattern }
@@ -47,6 +48,18 @@ test "all the sweaters can be played through from the keyboard" {
   expect main() == 0
   expect Stdout.out.contains("Every sweater is handed down!")
     and Stdout.out.contains("★ ★ ★ ★ ★ ★ ★")
+}
+
+test "a terminal with 16 colors gets the yarn's own colors for those" {
+  run_as_written()
+  Env.vars["TERM"] = "xterm"
+  Stdin.after(1s, "\rn")
+  Stdin.after(2s, "\x03")
+  _ = main()
+  var pane = tui.Pane.new(80, 24, 0)
+  _ = pane.push(Stdout.out.cut_bytes("\x1b[?1049l").0)
+  pink = tui.Style { color: :numbered(15), background: :numbered(9) }
+  expect pane.frame(0).runs().any(runs => runs.any(run => run.style == pink))
 }
 
 test "Ctrl-C isn't a success" {

@@ -1,4 +1,5 @@
 // The colors on the screen.
+import colors { ColorSupport }
 import extra/tui { Frame, Style }
 import ./color { Color }
 
@@ -52,7 +53,8 @@ pub fn Rgb.on(self, background: Rgb, bold: Bool = false) -> Style {
 // preview, where wool is bright or dull, and silk may be unknitted.
 pub type Look = knitted | loose | swatch | bright | bright_arrow | dull | dull_arrow | unknitted
 
-pub fn stitch_style(color: Color, look: Look) -> Style {
+pub fn stitch_style(color: Color, look: Look, support: ColorSupport) -> Style {
+  if support is :ansi16 { return basic_style(color, look) }
   hue = dye(color)
   match look {
     :knitted if color.is_woolly => hue.on(hue.toward(night, 45))
@@ -64,6 +66,38 @@ pub fn stitch_style(color: Color, look: Look) -> Style {
     :dull => hue.on(hue.toward(night, 68))
     :dull_arrow => night.on(hue.toward(night, 53))
     :unknitted => hue.on(hue.toward(night, 55))
+  }
+}
+
+const gray = tui.Color.numbered(8)
+const bright_red = tui.Color.numbered(9)
+const bright_yellow = tui.Color.numbered(11)
+const bright_white = tui.Color.numbered(15)
+
+// The nearest of 16 colors keeps a dye's hue, but not how pale it is. So there, each yarn has an
+// ink and a background of its own: wool is mostly white or yellow, and silk is thin marks on black.
+table basic_dye(color: Color) -> (tui.Color, tui.Color) {
+  :cream => (bright_white, :yellow)
+  :gold  => (bright_yellow, :yellow)
+  :rose  => (bright_white, bright_red)
+  :navy  => (:blue, :black)
+  :teal  => (:cyan, :black)
+  :plum  => (:magenta, :black)
+  :moss  => (:green, :black)
+  :wine  => (:red, :black)
+}
+
+fn basic_style(color: Color, look: Look) -> Style {
+  (ink, background) = basic_dye(color)
+  match look {
+    :knitted | :swatch | :bright | :unknitted => Style { color: ink, background }
+    :loose => Style {
+      color: bright_red,
+      background: if color.is_woolly { ink } else { background },
+      bold: true,
+    }
+    :bright_arrow => Style { color: :black, background: ink }
+    :dull | :dull_arrow => Style { color: ink, background: gray }
   }
 }
 

@@ -1,12 +1,14 @@
 // Plays the game through its real view, which a Session runs with no terminal.
+import colors { ColorSupport }
 import extra/term_ui as ui
 import extra/tui { Frame }
 import ./app { App }
 import ./bot
 import ./game { Game, tick_time }
+import ./screen { Screen }
 import ./view { show }
 
-pub data Player { app: App, session: ui.Session }
+pub data Player { app: App, session: ui.Session, support: ColorSupport = :true_color }
 
 // Starts at the first sweater, with the rules put away.
 pub fn Player.new() -> Player {
@@ -16,7 +18,13 @@ pub fn Player.new() -> Player {
 }
 
 pub fn Player.frame(edit self) -> Frame {
-  @session.render((edit provider) => with ui.View = edit provider { show(edit @app) })
+  @session.render((edit provider) => with ui.View = edit provider { show(edit @app, @support) })
+}
+
+// Returns the screen as it's drawn for a terminal that has only these colors, and as it arrives.
+pub fn Player.on_terminal(self, support: ColorSupport) -> Screen {
+  var player = Player { ..self, support }
+  Screen.on_terminal(player.frame(), support)
 }
 
 pub fn Player.screen(edit self) -> Text { @frame().text() }

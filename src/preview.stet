@@ -1,5 +1,6 @@
 // Draws the baby's sweater as it will be, with what the grub could climb and what a bite would
 // move.
+import colors { ColorSupport }
 import extra/tui { Frame }
 import ./cloth { Cloth, Spot }
 import ./fabric { Placement, draw_sleeves, draw_stitch }
@@ -7,7 +8,13 @@ import ./game { Game }
 import ./palette { Look, mark_blue, night, stitch_style }
 import ./reach { Reach }
 
-pub fn draw_preview(edit frame: Frame, placement: Placement, game: Game, reach: Reach) {
+pub fn draw_preview(
+  edit frame: Frame,
+  placement: Placement,
+  game: Game,
+  reach: Reach,
+  support: ColorSupport,
+) {
   sweater = game.new_sweater()
   knitted = game.yarn.knitted()
   bite = game.marked_stitch()
@@ -20,16 +27,16 @@ pub fn draw_preview(edit frame: Frame, placement: Placement, game: Game, reach: 
     } else if color.is_woolly {
       is_in_reach = reach.footholds.has(spot)
       (fill, look) = if is_in_reach { ("▓▓", Look.bright) } else { ("░░", Look.dull) }
-      placement.put(edit frame, spot, [fill], stitch_style(color, look))
+      placement.put(edit frame, spot, [fill], stitch_style(color, look, support))
       if bite is some(eaten) and eaten < index {
         arrow = slide_arrow(spot, sweater.spot_of(index - 1))
-        style = stitch_style(color, if is_in_reach { :bright_arrow } else { :dull_arrow })
+        style = stitch_style(color, if is_in_reach { :bright_arrow } else { :dull_arrow }, support)
         placement.put(edit frame, spot, [arrow], style)
       }
     } else if index < knitted {
-      draw_stitch(edit frame, placement, spot, color)
+      draw_stitch(edit frame, placement, spot, color, support)
     } else {
-      placement.put(edit frame, spot, [" ·"], stitch_style(color, :unknitted))
+      placement.put(edit frame, spot, [" ·"], stitch_style(color, :unknitted, support))
     }
   }
 }

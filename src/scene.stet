@@ -1,4 +1,5 @@
 // Draws a game: the old sweater on the left, the new one on the right, and the yarn between them.
+import colors { ColorSupport }
 import extra/tui { Frame }
 import ./camera { Camera }
 import ./cloth { Cloth, Width }
@@ -25,18 +26,24 @@ fn new_placement(width: Width) -> Placement {
   Placement { left: 68 - width, bottom: hem_row, gauge: :fine }
 }
 
-pub fn draw_game(edit frame: Frame, game: Game, reach: Reach, camera: Camera) {
-  draw_preview(edit frame, new_placement(game.rules.new_width), game, reach)
+pub fn draw_game(
+  edit frame: Frame,
+  game: Game,
+  reach: Reach,
+  camera: Camera,
+  support: ColorSupport,
+) {
+  draw_preview(edit frame, new_placement(game.rules.new_width), game, reach, support)
   match game.phase {
-    :waiting | :fleeing(_) | :holding_on => draw_flight(edit frame, game)
+    :waiting | :fleeing(_) | :holding_on => draw_flight(edit frame, game, support)
     :swinging(ticks) => draw_swing(edit frame, game, ticks)
-    :climbing | :won => draw_climb(edit frame, game, camera)
-    :lost(_) => draw_flight(edit frame, game)
+    :climbing | :won => draw_climb(edit frame, game, camera, support)
+    :lost(_) => draw_flight(edit frame, game, support)
   }
 }
 
-fn draw_flight(edit frame: Frame, game: Game) {
-  draw_old_sweater(edit frame, game)
+fn draw_flight(edit frame: Frame, game: Game, support: ColorSupport) {
+  draw_old_sweater(edit frame, game, support)
   draw_strand(edit frame, game)
   draw_loose_end(edit frame, game)
   if not game.grub.has_fallen_off() { draw_grub(edit frame, old_placement, game.grub) }
@@ -86,7 +93,7 @@ fn draw_taut_yarn(edit frame: Frame, from: (Int, Int), to: (Int, Int)) {
 }
 
 // A close-up of the new sweater takes the old one's place, and the preview becomes a map.
-fn draw_climb(edit frame: Frame, game: Game, camera: Camera) {
+fn draw_climb(edit frame: Frame, game: Game, camera: Camera, support: ColorSupport) {
   sweater = game.new_sweater()
   left = (strand_column - sweater.width * Gauge.chunky.columns) / 2
   placement = Placement { left, bottom: hem_row - 1 + camera.scroll, gauge: :chunky }
@@ -96,7 +103,7 @@ fn draw_climb(edit frame: Frame, game: Game, camera: Camera) {
   draw_sleeves(edit close_up, placement, sweater)
   for index, stitch in sweater.stitches {
     if stitch is some(color) {
-      draw_stitch(edit close_up, placement, sweater.spot_of(index), color)
+      draw_stitch(edit close_up, placement, sweater.spot_of(index), color, support)
     }
   }
 
@@ -105,14 +112,14 @@ fn draw_climb(edit frame: Frame, game: Game, camera: Camera) {
   draw_grub(edit frame, new_placement(sweater.width), game.grub)
 }
 
-fn draw_old_sweater(edit frame: Frame, game: Game) {
+fn draw_old_sweater(edit frame: Frame, game: Game, support: ColorSupport) {
   sweater = game.old_sweater()
   draw_sleeves(edit frame, old_placement, sweater)
   for index, stitch in sweater.stitches {
     color = stitch else continue
     spot = sweater.spot_of(index)
     if game.phase is not :waiting and index < game.yarn.pulled + loose_stitches {
-      style = stitch_style(color, :loose)
+      style = stitch_style(color, :loose, support)
       old_placement.put(
         edit frame,
         spot,
@@ -120,7 +127,7 @@ fn draw_old_sweater(edit frame: Frame, game: Game) {
         style,
       )
     } else {
-      draw_stitch(edit frame, old_placement, spot, color)
+      draw_stitch(edit frame, old_placement, spot, color, support)
     }
   }
 }

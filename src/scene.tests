@@ -11,7 +11,7 @@ import ./palette { night, shadow }
 import ./pattern { Pattern }
 import ./player { Player, players_in_every_phase }
 import ./reach { Reach }
-import ./screen { Area, Screen }
+import ./screen { Area, Screen, Shades }
 
 // Returns how far along the yarn a spot of the old sweater is.
 fn along_yarn(column: Int, row: Int) -> Int {
@@ -269,7 +269,7 @@ test "in 16 colors, the preview's rose wool doesn't look like the wine silk besi
   (wool, silk) = (Spot { column: 0, row: 7 }, Spot { column: 1, row: 7 })
   sweater = player.app.game.new_sweater()
   expect sweater.color_at(wool) == :rose and sweater.color_at(silk) == :wine
-  screen = Screen.on_terminal(player.frame(), :ansi16)
+  screen = player.on_terminal(:ansi16)
   expect screen.look(preview_area(player.app), wool) != screen.look(preview_area(player.app), silk)
 }
 
@@ -306,7 +306,7 @@ test "on any terminal, two stitches that look the same give the same footing" {
   for pattern in Pattern.all {
     for press in bot.play(pattern.new_game(), bot.answer(pattern)) else panic("no win") {
       if player.app.game.phase is not (:waiting | :fleeing(_)) { break }
-      screen = Screen.on_terminal(player.frame(), support)
+      screen = player.on_terminal(support)
       for (area, spot, footing) in footings(player.app) {
         look = screen.look(area, spot)
         expect seen.get_or_insert(look, footing) == footing
@@ -350,6 +350,28 @@ test "the >< mark has a color that neither the grub nor any stitch has, on any c
   var player = Player.new()
   player.press("n".repeat(each(0..Pattern.all.size)) + "s")
   mark = new_spot(player.app, edible_place(player.app) else panic("there's nothing to eat"))
-  screen = Screen.on_terminal(player.frame(), support)
+  screen = player.on_terminal(support)
   expect screen.marks_backed_like(preview_area(player.app), mark) == "><"
+}
+
+test "in 16 colors, the heart's rose outline is pale, and its wine middle is dark" {
+  screen = Player.new().after("n").on_terminal(:ansi16)
+  (outline, middle) = (Spot { column: 3, row: 4 }, Spot { column: 7, row: 4 })
+  expect screen.look(old_area, outline).starts_with("[▓ in numbered(15) on numbered(9)]")
+  expect screen.look(old_area, middle).starts_with(`[\ in red on black]`)
+}
+
+test "in 16 colors, all the wool on the screen is clearly paler than any silk" {
+  set_time_limit(120s)
+  var players = players_in_every_phase()
+  players.push(Player.new().after("p"))
+  for sweater in 0..Pattern.all.size { players.push(Player.new().after("n".repeat(sweater) + "s")) }
+  for edit player in players {
+    (dyed, basic) = (Screen.of(player.frame()), player.on_terminal(:ansi16))
+    for shades in Shades.all {
+      wool = basic.lightness_of_yarn(dyed, shades, is_woolly: true)
+      silk = basic.lightness_of_yarn(dyed, shades, is_woolly: false)
+      expect (wool.min() else panic("no wool")) >= (silk.max() else panic("no silk")) + 60
+    }
+  }
 }

@@ -86,6 +86,45 @@ pub fn Screen.marks_backed_like(self, area: Area, spot: Spot) -> Text {
   marks
 }
 
+// How light the 16 colors are by default, from 0 to 255, on the two usual terminals that have them.
+pub table Shades | lightness: [Int; 16] {
+  xterm          | [0, 61, 120, 182, 27, 85, 144, 229, 127, 76, 150, 226, 111, 105, 179, 255]
+  linux          | [0, 51, 100, 101, 19, 70, 119, 170, 85, 136, 185, 236, 104, 155, 204, 255]
+}
+
+fn Shades.of(self, color: tui.Color) -> Int {
+  :numbered(number) = color else {
+    basics: List<tui.Color> = [:black, :red, :green, :yellow, :blue, :magenta, :cyan, :white]
+    return @lightness[basics.find(color) else panic("that isn't one of the 16 colors")]
+  }
+
+  @lightness[number]
+}
+
+// Returns how light each cell of wool, or of silk, looks in 16 colors. `dyed` is the same screen in
+// true color, which tells the yarns apart.
+pub fn Screen.lightness_of_yarn(self, dyed: Screen, shades: Shades, is_woolly: Bool) -> List<Int> {
+  var found = List<Int>()
+  for row, cells in @rows {
+    for column, cell in cells {
+      yarn = dyed.rows[row].get(column) else continue
+      color = Color.from_letter(letter_of(yarn)) else continue
+      if color.is_woolly != is_woolly { continue }
+      inked = match cell.mark {
+        ' ' => 0
+        '▓' => 75
+        '▒' => 50
+        else => 25
+      }
+
+      (ink, paper) = (shades.of(cell.style.color), shades.of(cell.style.background))
+      found.push((ink * inked + paper * (100 - inked)) / 100)
+    }
+  }
+
+  found
+}
+
 // Returns the spots where the grub is drawn.
 pub fn Screen.grubs(self, area: Area) -> List<Spot> {
   var spots = List<Spot>()

@@ -1,4 +1,5 @@
 // What the screen shows, and what each key does.
+import colors { ColorSupport }
 import extra/term_ui as ui
 import extra/tui { Frame, Key }
 import ./app { App }
@@ -28,7 +29,7 @@ const actions: List<(Key, Action)> = [
 ]
 
 // This runs again after every key or timer, so the state changes only inside a handler.
-pub fn show(edit app: App) {
+pub fn show(edit app: App, support: ColorSupport) {
   ui.with_size((columns, rows) => {
     if columns < stage_columns or rows < stage_rows {
       // No time passes here, since the player can't see the game.
@@ -43,7 +44,7 @@ pub fn show(edit app: App) {
     is_animated = app.is_running() or app.game.phase is :won
     if is_animated and ui.every("tick", tick_time) { app.tick() }
     are_wings_up = ui.elapsed().ms() / wingbeat.ms() % 2 == 0
-    ui.canvas((edit frame) => draw(edit frame, app, are_wings_up))
+    ui.canvas((edit frame) => draw(edit frame, app, are_wings_up, support))
   })
 }
 
@@ -72,14 +73,14 @@ fn handle_keys(edit app: App) {
   }
 }
 
-fn draw(edit frame: Frame, app: App, are_wings_up: Bool) {
+fn draw(edit frame: Frame, app: App, are_wings_up: Bool, support: ColorSupport) {
   var stage = dark_frame(stage_columns, stage_rows)
   reach = Reach.of(app.game.new_sweater())
   draw_header(edit stage, app, reach)
-  draw_game(edit stage, app.game, reach, app.camera)
+  draw_game(edit stage, app.game, reach, app.camera, support)
   draw_footer(edit stage, app, reach)
   match app.game.phase {
-    _ if app.is_paused => draw_rules(edit stage)
+    _ if app.is_paused => draw_rules(edit stage, support)
     :won => draw_win(edit stage, app, are_wings_up)
     :lost(loss) => draw_loss(edit stage, loss, app.game.grub)
     else => {}
