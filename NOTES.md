@@ -6,16 +6,24 @@ SPEC.md is a short brief, so these were decided here:
 - **Are the sleeves knitted?** No. Each sweater has one width, so its stitches make a rectangle, and the sleeves are only a shadow behind it.
 - **Can it nibble the baby's sweater?** No. It has to climb what it has made.
 
+The ticket for the plan left these open:
+- **Do r, n and b move the plan's cursor?** No. It goes to the grub only when the plan opens.
+- **When do the hints start from the first again?** Whenever the plan opens, and after r or a change of sweater.
+- **Does "Without the >< stitch" replace all the advice?** No. In the flight it replaces only the line that explained `><`, so the advice for an open way and for the loose end comes first. The plan shows it whenever there's a `><`.
+
 ## Rules that must always hold
 1. The baby's sweater has exactly the old stitches, in the order that they unravel, without the ones I ate.
 2. The yarn goes back and forth, at each sweater's own width.
 3. Woolly colors always hold me, and nothing else does, on either sweater.
-4. The preview shows every bite at once, and it's the sweater that I'll climb.
+4. The preview shows every bite at once. Outside the plan it shows my real bites alone, and it's the sweater that I'll climb.
 5. A bite shifts only the later colors. What's already knitted never changes.
 6. I win only by riding the yarn across and climbing to the top.
 7. Every sweater can be won at par at a steady 0.4 s a press, and at 0.25 s, and none without a bite.
 8. I can get to all the bright wool and none of the dull wool, however slowly the grub falls.
 9. While I can see the sweaters, one stray n, b or q never costs me an attempt or my stars.
+10. If I eat just the stitches that the plan counted, in any order, I get the very sweater that it showed.
+11. Planning never moves the grub, spends a bite, or hurries or holds up the unraveling once I'm back.
+12. Each sweater's hints can be eaten in their order, and the sweater won, at 0.25 s and 0.4 s a press.
 
 ## Other rules
 - A sweater allows two bites more than its par. Nibbling at a hole or at thin air costs nothing.
@@ -32,7 +40,15 @@ SPEC.md is a short brief, so these were decided here:
 - Wool, wool that's out of reach and silk look different on any terminal, even with 16 colors or none. With 16 colors too, all wool is clearly paler than any silk, which is thin colored marks on black there.
 - The `><` mark has a color that neither the grub nor any stitch has.
 - Both sweaters' sleeves are plain shadow, which 16 colors show as the background.
-- The bottom line names only keys that are of use in that part of the game, or in that pause.
+- The bottom line names only keys that are of use in that part of the game, or in that plan or pause.
 - Any sweater can be chosen with n and b, except from an attempt's first move until it's won or lost, paused or not. r always starts over, and a pause stays paused.
-- A win at par earns ★, and any other win ☆. Nothing is saved when the program ends.
+- A win at par earns ★, unless I've had a hint on that sweater, and any other win ☆. A ★ is never taken away. The bottom line warns of what a hint costs, and the win's card says so. Nothing is saved when the program ends.
 - Time stops while the terminal is too small.
+- The plan opens only before the first move or during the flight, when no card is showing. Opening and closing it aren't moves. The rules card goes over it, and r, n and b leave it open.
+- The cursor starts at the grub's spot, or on the top row if the grub is above that. It crosses gaps, and stays within the chart.
+- Space in the plan ignores a gap, and refuses, saying why, a mark that I'd have no bite left for. It can always rub out a mark that shows.
+- Chalk on a stitch that's been eaten or pulled doesn't show or count until the next attempt, though Backspace rubs it out too. If the marks that count outnumber my bites left, the preview ignores them all.
+- In the plan, `><` is the stitch under the cursor, if I could chalk it.
+- Each sweater keeps its own chalk until I quit. Chalk never holds me, or limits what I may eat.
+- Chalk and the cursor look like nothing else on any terminal, and a chalked stitch still shows whether it's wool.
+- Hints are given only before the first move. They go round one fixed par answer, and chalk nothing.
