@@ -28,7 +28,10 @@ pub fn draw_preview(
       is_in_reach = reach.footholds.has(spot)
       (fill, look) = if is_in_reach { ("▓▓", Look.bright) } else { ("░░", Look.dull) }
       placement.put(edit frame, spot, [fill], stitch_style(color, look, support))
-      if bite is some(eaten) and eaten < index {
+
+      // Wool that slides onto wool changes no footing, so it has no arrow.
+      is_sliding = bite is some(eaten) and eaten < index
+      if is_sliding and not sweater.is_woolly_at(sweater.spot_of(index - 1)) {
         arrow = slide_arrow(spot, sweater.spot_of(index - 1))
         style = stitch_style(color, if is_in_reach { :bright_arrow } else { :dull_arrow }, support)
         placement.put(edit frame, spot, [arrow], style)

@@ -109,7 +109,8 @@ fn check_preview(screen: Screen, app: App) {
     edible.map(place => new_spot(app, place))
   }
 
-  var expected = new_chart(app, area.height)
+  chart = new_chart(app, area.height)
+  var expected = copy chart
   if hidden is some(spot) {
     edit line = expected[area.height - 1 - spot.row]
     line = covered(line, spot.column)
@@ -118,7 +119,7 @@ fn check_preview(screen: Screen, app: App) {
   expect screen.chart(area) == expected
   if edible is some(place) { expect screen.marks(area, new_spot(app, place)) == "><" }
 
-  // Wool is bright if it's in reach. After the mark, it points to the stitch that it would replace.
+  // Wool is bright if it's in reach. After the mark, it points to any silk that it would replace.
   // Silk is only a dot until it's knitted.
   reach = Reach.of(app.game.new_sweater())
   for place in 0..135 - app.game.yarn.bites() {
@@ -130,8 +131,12 @@ fn check_preview(screen: Screen, app: App) {
 
     if letter is not 'A'..='Z' { continue }
     fill = if reach.footholds.has(spot) { "▓" } else { "░" }
-    is_sliding = edible is some(eaten) and eaten < place
-    first = if is_sliding { arrow(spot, new_spot(app, place - 1)) } else { fill }
+    var first = fill
+    if edible is some(eaten) and eaten < place {
+      onto = new_spot(app, place - 1)
+      if chart[area.height - 1 - onto.row][onto.column] is 'a'..='z' { first = arrow(spot, onto) }
+    }
+
     expect screen.marks(area, spot) == first + fill
   }
 }

@@ -36,8 +36,14 @@ test "the preview shows which wool is in reach, and which way a bite would slide
   expect player.cells(16, 60, 76) == " · · · · ·▓▓▓▓▓▓"
   expect player.cells(15, 60, 76) == "░░░░░░ · · · · ·"
   player.press("s")
-  expect player.cells(19, 60, 76) == "▓▓▓▓▓▓▓▓▓▓▓▓><←▓"
+  expect player.cells(19, 60, 76) == "▓▓▓▓▓▓▓▓▓▓▓▓><▓▓"
   expect player.cells(18, 60, 76) == "→▓ ·→▓ · · · · ·"
+}
+
+test "only wool that would slide onto silk has an arrow" {
+  var player = Player.new().after("s")
+  preview = player.screen().lines()[1..21].join("")
+  expect preview.char_list().count(mark => mark is '←' | '→' | '↓') == 11
 }
 
 test "a grub that stays on the collar is caught" {
