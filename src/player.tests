@@ -29,6 +29,8 @@ pub fn Player.on_terminal(self, support: ColorSupport) -> Screen {
 
 pub fn Player.screen(edit self) -> Text { @frame().text() }
 
+pub fn Player.advice(edit self) -> Text { @screen().lines()[22].trim() }
+
 pub fn Player.wait(edit self, time: Duration) {
   for _ in 0..time.ms() / tick_time.ms() {
     @session.advance(tick_time)

@@ -4,20 +4,20 @@ import colors { ColorSupport }
 import extra/tui { Frame }
 import ./cloth { Cloth, Spot }
 import ./fabric { Placement, draw_sleeves, draw_stitch }
-import ./game { Game }
+import ./forecast { Forecast }
 import ./palette { Look, mark_blue, night, stitch_style }
 import ./reach { Reach }
 
 pub fn draw_preview(
   edit frame: Frame,
   placement: Placement,
-  game: Game,
+  forecast: Forecast,
+  knitted: Size,
   reach: Reach,
   support: ColorSupport,
 ) {
-  sweater = game.new_sweater()
-  knitted = game.yarn.knitted()
-  bite = game.marked_stitch()
+  sweater = forecast.sweater
+  bite = forecast.marked
   draw_sleeves(edit frame, placement, sweater)
   for index, stitch in sweater.stitches {
     color = stitch else continue

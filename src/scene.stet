@@ -5,6 +5,7 @@ import ./camera { Camera }
 import ./cloth { Cloth, Width }
 import ./color { Color }
 import ./fabric { Gauge, Placement, draw_sleeves, draw_stitch }
+import ./forecast { Forecast }
 import ./game { Game, landing, swing_ticks }
 import ./grub { Grub, Side }
 import ./palette { dark_frame, dye, grub_green, muted, night, stitch_style, white }
@@ -29,11 +30,13 @@ fn new_placement(width: Width) -> Placement {
 pub fn draw_game(
   edit frame: Frame,
   game: Game,
+  forecast: Forecast,
   reach: Reach,
   camera: Camera,
   support: ColorSupport,
 ) {
-  draw_preview(edit frame, new_placement(game.rules.new_width), game, reach, support)
+  placement = new_placement(game.rules.new_width)
+  draw_preview(edit frame, placement, forecast, game.yarn.knitted(), reach, support)
   match game.phase {
     :waiting | :fleeing(_) | :holding_on => draw_flight(edit frame, game, support)
     :swinging(ticks) => draw_swing(edit frame, game, ticks)

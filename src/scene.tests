@@ -186,18 +186,37 @@ fn check_close_up(screen: Screen, app: App) {
   expect screen.grubs(preview_area(app)) == [grub_up_to(app, 19)]
 }
 
-// Nothing is ever drawn over the heading.
-fn check_heading(text: Str, app: App) {
+fn verdict(app: App) -> Text {
   highest = Reach.of(app.game.new_sweater()).footholds.keys().map(spot => spot.row + 1).max() else 0
   rows = new_chart(app, 20).count(line => not line.is_blank())
+  if highest == rows { " The way up is open" } else { "Stuck at row {highest} of {rows}" }
+}
+
+// Nothing is ever drawn over the heading.
+fn check_heading(text: Str, app: App) {
   bites = app.game.yarn.bites()
   belly = "●".repeat(app.pattern.par + 2 - bites) + "○".repeat(bites)
   title = " {Int(app.pattern) + 1}/7 {app.pattern.title}"
-  verdict = if highest == rows { " The way up is open" } else { "Stuck at row {highest} of {rows}" }
   expect text
     == "{title.pad_end(30)}Par {app.pattern.par}   Bites {belly}"
       + " ".repeat(12 - app.pattern.par)
-      + verdict
+      + verdict(app)
+}
+
+// While the way is shut and the grub can't ride, the advice foretells the heading after a nibble.
+fn check_advice(text: Str, app: App) {
+  is_looking_for_a_bite = app.game.phase is :fleeing(_)
+    and edible_place(app) is not none
+    and not app.game.can_ride()
+    and not Reach.of(app.game.new_sweater()).is_climbable()
+  if not is_looking_for_a_bite {
+    expect not text.contains("Without")
+    return
+  }
+
+  var fed = app
+  fed.act(:nibble)
+  expect text.trim() == "Without the >< stitch: {verdict(fed).trim().lower_ascii()}"
 }
 
 // The cards for an ending hide the left of the screen.
@@ -206,6 +225,7 @@ fn check_screen(edit player: Player) {
   screen = Screen.of(frame)
   phase = player.app.game.phase
   check_heading(frame.text().lines()[0], player.app)
+  check_advice(frame.text().lines()[22], player.app)
   if phase is :holding_on | :swinging(_) | :climbing | :won {
     keys = frame.text().lines()[23]
     expect not keys.contains("nibble") and not keys.contains("ride")

@@ -1,6 +1,7 @@
 // The lines of text above and below the sweaters.
 import extra/tui { Frame }
 import ./app { App }
+import ./forecast { Forecast }
 import ./game { Game, Phase }
 import ./palette { amber, grub_green, muted, night, white }
 import ./pattern { Pattern }
@@ -20,8 +21,8 @@ pub fn draw_header(edit frame: Frame, app: App, reach: Reach) {
   }
 }
 
-pub fn draw_footer(edit frame: Frame, app: App, reach: Reach) {
-  frame.put(1, frame.rows - 2, advice(app.game, reach), white.on(night))
+pub fn draw_footer(edit frame: Frame, app: App, forecast: Forecast, reach: Reach) {
+  frame.put(1, frame.rows - 2, advice(app.game, forecast, reach), white.on(night))
   keys = if app.is_paused { keys_in_pause(app.game.phase) } else { keys_in_play(app.game.phase) }
   frame.put(1, frame.rows - 1, keys, muted.on(night))
 }
@@ -46,10 +47,12 @@ fn keys_in_pause(phase: Phase) -> Str {
 }
 
 // Says what the player should do next.
-fn advice(game: Game, reach: Reach) -> Str {
+fn advice(game: Game, forecast: Forecast, reach: Reach) -> Text {
   match game.phase {
     :waiting => "Study the baby's sweater. The unraveling starts when you move."
     :fleeing(_) => flight_advice(reach.is_climbable(), game.is_full(), game.can_ride())
+      else bite_advice(forecast)
+      else "A nibble takes out the >< stitch, and all the later wool follows its arrow."
     :holding_on | :swinging(_) => "Hold on!"
     :climbing if reach.is_climbable() => "Now climb what you made, right to the top row."
     :climbing => "This sweater has no way up. Press r to try again."
@@ -57,10 +60,24 @@ fn advice(game: Game, reach: Reach) -> Str {
   }
 }
 
-table flight_advice(is_climbable: Bool, is_full: Bool, can_ride: Bool) -> Str {
+// This is none if the thing to do is to look for a bite.
+table flight_advice(is_climbable: Bool, is_full: Bool, can_ride: Bool) -> Text? {
   true  | _     | true  => "Press Enter to ride the yarn across."
   true  | _     | false => "That can be climbed! Get down to the loose end, at the left of the hem."
   false | true  | _     => "You're full, and there's still no way up. Press r to try again."
   false | false | true  => "You could ride from here, but there's no way up yet."
-  false | false | false => "A nibble takes out the >< stitch, and all the later wool follows its arrow."
+  false | false | false => none
+}
+
+// Says whether it would help to eat the >< stitch, if there is one.
+fn bite_advice(forecast: Forecast) -> Text? {
+  "Without the >< stitch: {verdict(Reach.of(try forecast.without_marked()))}"
+}
+
+fn verdict(reach: Reach) -> Text {
+  if reach.is_climbable() {
+    "the way up is open"
+  } else {
+    "stuck at row {reach.rows_climbed} of {reach.rows}"
+  }
 }

@@ -4,6 +4,7 @@ import extra/term_ui as ui
 import extra/tui { Frame, Key }
 import ./app { App }
 import ./cards { draw_loss, draw_rules, draw_win }
+import ./forecast { Forecast }
 import ./game { Action, tick_time }
 import ./palette { dark_frame }
 import ./reach { Reach }
@@ -75,10 +76,11 @@ fn handle_keys(edit app: App) {
 
 fn draw(edit frame: Frame, app: App, are_wings_up: Bool, support: ColorSupport) {
   var stage = dark_frame(stage_columns, stage_rows)
-  reach = Reach.of(app.game.new_sweater())
+  forecast = Forecast.of(app.game)
+  reach = Reach.of(forecast.sweater)
   draw_header(edit stage, app, reach)
-  draw_game(edit stage, app.game, reach, app.camera, support)
-  draw_footer(edit stage, app, reach)
+  draw_game(edit stage, app.game, forecast, reach, app.camera, support)
+  draw_footer(edit stage, app, forecast, reach)
   match app.game.phase {
     _ if app.is_paused => draw_rules(edit stage, support)
     :won => draw_win(edit stage, app, are_wings_up)

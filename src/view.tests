@@ -129,8 +129,10 @@ test "the ride shows the rest unravel and the swing, and ends within 4 s on the 
 
 test "the advice follows the way up, from the collar to the climb" {
   var player = Player.new()
-  player.press("s")
+  player.press("d")
   expect player.screen().contains("A nibble takes out the >< stitch")
+  player.press("as")
+  expect player.advice() == "Without the >< stitch: the way up is open"
   for (until_ride, advice) in [(false, "That can be climbed!"), (true, "Press Enter to ride")] {
     player.press("r")
     player.play(bot.answer(:stripes), until: game => if until_ride {
@@ -145,6 +147,13 @@ test "the advice follows the way up, from the collar to the climb" {
   player.press("\r")
   player.wait(10s)
   expect player.screen().contains("Now climb what you made")
+}
+
+test "the advice says how far up the >< stitch would get the grub" {
+  var player = Player.new().after("ns")
+  expect player.advice() == "Without the >< stitch: stuck at row 10 of 15"
+  player.press(" ")
+  expect player.screen().contains("Stuck at row 10 of 15")
 }
 
 test "the grub may ride to a sweater that has no way up, and stay as long as it likes" {
