@@ -1,7 +1,9 @@
-// The state around a game: which sweater is being played, the pause, and the best results so far.
+// The state around a game: which sweater is being played, the pause, the plan, and the best results
+// so far.
 import ./camera { Camera }
 import ./game { Action, Game }
 import ./pattern { Pattern }
+import ./plan { Plan }
 
 pub type App {
   pub readonly pattern: Pattern,
@@ -9,6 +11,8 @@ pub type App {
   pub readonly camera: Camera = Camera.new(),
   // The rules are shown during a pause, so the program starts with one.
   pub readonly is_paused: Bool = true,
+  // This is none unless the plan is open, which it stays during a pause.
+  pub readonly plan: Plan? = none,
   pub readonly fewest_bites: Map<Pattern, Size> = Map(),
 }
   // The game is played by the rules of the sweater that's named, and that a win is scored for.
@@ -22,6 +26,13 @@ pub type App {
   // From an attempt's first move until it's won or lost, the sweater stays, even in a pause.
   claim every method {
     if old @game.phase is not (:waiting | :won | :lost(_)) { @pattern == old @pattern }
+  }
+
+  // Planning never moves the grub, spends a bite or pulls a stitch. While the plan opens, is open
+  // or closes, the game can only be left exactly as it is, or started over.
+  claim if @plan is not none { @game.phase is :waiting | :fleeing(_) }
+  claim every method {
+    if old @plan is not none or @plan is not none { @game == old @game or @game.phase is :waiting }
   }
 
   // Only a win changes a score, and only its own sweater's, for the better.
@@ -56,21 +67,48 @@ pub fn App.resume(edit self) { @is_paused = false }
 pub fn App.is_mid_attempt(self) -> Bool { @game.phase is not (:waiting | :won | :lost(_)) }
 
 // Returns whether time matters.
-pub fn App.is_running(self) -> Bool { not @is_paused and @is_mid_attempt() }
+pub fn App.is_running(self) -> Bool { not @is_stopped() and @is_mid_attempt() }
+
+fn App.is_stopped(self) -> Bool { @is_paused or @plan is not none }
+
+// Returns whether the plan is open, with no card over it.
+pub fn App.is_planning(self) -> Bool { @plan is not none and not @is_paused }
+
+// Opens or closes the plan, unless a card is showing or the ride has begun.
+pub fn App.toggle_plan(edit self) {
+  claim identical(self, App { ..old self, plan: @plan })
+
+  if @is_paused or @game.phase is not (:waiting | :fleeing(_)) { return }
+  @plan = if @plan is none { Plan.new(@game) } else { none }
+}
+
+pub fn App.move_cursor(edit self, columns: Int, rows: Int) {
+  claim identical(self, App { ..old self, plan: @plan })
+
+  if edit @plan is some(plan) { plan.move_cursor(columns, rows, @game.old_sweater()) }
+}
 
 pub fn App.act(edit self, action: Action) {
-  claim if old @is_paused { identical(self, old self) } else { @has_scored() }
+  claim if old @is_paused or old @plan is not none {
+    identical(self, old self)
+  } else {
+    @has_scored()
+  }
 
-  if @is_paused { return }
+  if @is_stopped() { return }
   @game.act(action)
   @camera.keep_in_sight(@game)
   @record_win()
 }
 
 pub fn App.tick(edit self) {
-  claim if old @is_paused { identical(self, old self) } else { @has_scored() }
+  claim if old @is_paused or old @plan is not none {
+    identical(self, old self)
+  } else {
+    @has_scored()
+  }
 
-  if @is_paused { return }
+  if @is_stopped() { return }
   @game.tick()
   @camera.follow(@game)
   @record_win()
@@ -83,9 +121,13 @@ fn App.record_win(edit self) {
   fewest = min(fewest, bites)
 }
 
-// Takes the obvious next step: into the game, across the yarn, or on from a win or a loss.
+// Takes the obvious next step: out of the rules or the plan, across the yarn, or on from a win or
+// a loss.
 pub fn App.go_on(edit self) {
+  claim if old @plan is not none { @game == old @game }
+
   if @is_paused { return @resume() }
+  if @plan is not none { return @toggle_plan() }
   match @game.phase {
     :won => @change_sweater(1)
     :lost(_) => @restart()

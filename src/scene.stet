@@ -1,14 +1,15 @@
 // Draws a game: the old sweater on the left, the new one on the right, and the yarn between them.
 import colors { ColorSupport }
 import extra/tui { Frame }
+import ./app { App }
 import ./camera { Camera }
-import ./cloth { Cloth, Width }
+import ./cloth { Cloth, Spot, Width }
 import ./color { Color }
 import ./fabric { Gauge, Placement, draw_sleeves, draw_stitch }
 import ./forecast { Forecast }
 import ./game { Game, landing, swing_ticks }
 import ./grub { Grub, Side }
-import ./palette { dark_frame, dye, grub_green, muted, night, stitch_style, white }
+import ./palette { cursor_blue, dark_frame, dye, grub_green, muted, night, stitch_style, white }
 import ./preview { draw_preview }
 import ./reach { Reach }
 
@@ -29,27 +30,37 @@ fn new_placement(width: Width) -> Placement {
 
 pub fn draw_game(
   edit frame: Frame,
-  game: Game,
+  app: App,
   forecast: Forecast,
   reach: Reach,
-  camera: Camera,
   support: ColorSupport,
 ) {
+  game = app.game
   placement = new_placement(game.rules.new_width)
   draw_preview(edit frame, placement, forecast, game.yarn.knitted(), reach, support)
   match game.phase {
-    :waiting | :fleeing(_) | :holding_on => draw_flight(edit frame, game, support)
+    :waiting | :fleeing(_) | :holding_on => draw_flight(edit frame, app, support)
     :swinging(ticks) => draw_swing(edit frame, game, ticks)
-    :climbing | :won => draw_climb(edit frame, game, camera, support)
-    :lost(_) => draw_flight(edit frame, game, support)
+    :climbing | :won => draw_climb(edit frame, game, app.camera, support)
+    :lost(_) => draw_flight(edit frame, app, support)
   }
 }
 
-fn draw_flight(edit frame: Frame, game: Game, support: ColorSupport) {
+fn draw_flight(edit frame: Frame, app: App, support: ColorSupport) {
+  game = app.game
   draw_old_sweater(edit frame, game, support)
   draw_strand(edit frame, game)
   draw_loose_end(edit frame, game)
+  if app.plan is some(plan) { draw_cursor(edit frame, plan.cursor) }
   if not game.grub.has_fallen_off() { draw_grub(edit frame, old_placement, game.grub) }
+}
+
+// The cursor takes only a stitch's corners, so that its texture still shows.
+fn draw_cursor(edit frame: Frame, spot: Spot) {
+  (column, top) = old_placement.corner(spot)
+  for (across, below, corner) in [(0, 0, "┏"), (2, 0, "┓"), (0, 1, "┗"), (2, 1, "┛")] {
+    frame.put(column + across, top + below, corner, white.on(cursor_blue, bold: true))
+  }
 }
 
 // Hangs a tail from the last stitch, which is where the ride starts.

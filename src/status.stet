@@ -23,19 +23,30 @@ pub fn draw_header(edit frame: Frame, app: App, reach: Reach) {
 
 pub fn draw_footer(edit frame: Frame, app: App, forecast: Forecast, reach: Reach) {
   frame.put(1, frame.rows - 2, advice(app.game, forecast, reach), white.on(night))
-  keys = if app.is_paused { keys_in_pause(app.game.phase) } else { keys_in_play(app.game.phase) }
+  keys = if app.is_paused {
+    keys_in_pause(app.game.phase)
+  } else if app.is_planning() {
+    keys_in_plan(app.game.phase)
+  } else {
+    keys_in_play(app.game.phase)
+  }
+
   frame.put(1, frame.rows - 1, keys, muted.on(night))
 }
 
 fn keys_in_play(phase: Phase) -> Str {
   match phase {
-    :waiting => "←→ crawl  ↑ jump  ↓ drop  Space nibble  n/b sweater  ? rules"
-    :fleeing(_) => "←→ crawl  ↑ jump  ↓ drop  Space nibble  Enter ride  r retry  p pause"
+    :waiting => "←→ crawl  ↑ jump  ↓ drop  Space nibble  c plan  n/b sweater  ? rules"
+    :fleeing(_) => "←→ crawl  ↑ jump  ↓ drop  Space nibble  Enter ride  c plan  r retry  p pause"
     :holding_on | :swinging(_) => "r retry  p pause"
     :climbing => "←→ crawl  ↑ jump  ↓ drop  r retry  p pause"
     :won => "Enter next  n/b sweater  r retry  ? rules"
     :lost(_) => "Enter retry  n/b sweater  ? rules"
   }
+}
+
+fn keys_in_plan(phase: Phase) -> Str {
+  if phase is :waiting { "←→↑↓ move  n/b sweater  c close" } else { "←→↑↓ move  r retry  c close" }
 }
 
 fn keys_in_pause(phase: Phase) -> Str {
@@ -49,7 +60,7 @@ fn keys_in_pause(phase: Phase) -> Str {
 // Says what the player should do next.
 fn advice(game: Game, forecast: Forecast, reach: Reach) -> Text {
   match game.phase {
-    :waiting => "Study the baby's sweater. The unraveling starts when you move."
+    :waiting => "Study the baby's sweater. The unraveling starts when you move. Press c to plan."
     :fleeing(_) => flight_advice(reach.is_climbable(), game.is_full(), game.can_ride())
       else bite_advice(forecast)
       else "A nibble takes out the >< stitch, and all the later wool follows its arrow."

@@ -55,10 +55,13 @@ fn is_pressed(key: Key) -> Bool {
 }
 
 fn handle_keys(edit app: App) {
+  // Only the first handler that asks for a key gets it, so the plan's keys come first.
+  if app.is_planning() { handle_plan_keys(edit app) }
   for (key, action) in actions {
     if is_pressed(key) { app.act(action) }
   }
 
+  if is_pressed(:char('c')) { app.toggle_plan() }
   if is_pressed(:enter) { app.go_on() }
   if is_pressed(:char('r')) { app.restart() }
   if is_pressed(:char('p')) or is_pressed(:char('?')) or is_pressed(:escape) {
@@ -74,12 +77,27 @@ fn handle_keys(edit app: App) {
   }
 }
 
+// The keys that move the grub move the cursor instead.
+fn handle_plan_keys(edit app: App) {
+  for (key, action) in actions {
+    if not is_pressed(key) { continue }
+    match action {
+      :step(side) => app.move_cursor(side.step, 0)
+      :jump => app.move_cursor(0, 1)
+      :drop => app.move_cursor(0, -1)
+      :nibble | :ride => {}
+    }
+  }
+
+  if is_pressed(:escape) { app.toggle_plan() }
+}
+
 fn draw(edit frame: Frame, app: App, are_wings_up: Bool, support: ColorSupport) {
   var stage = dark_frame(stage_columns, stage_rows)
   forecast = Forecast.of(app.game)
   reach = Reach.of(forecast.sweater)
   draw_header(edit stage, app, reach)
-  draw_game(edit stage, app.game, forecast, reach, app.camera, support)
+  draw_game(edit stage, app, forecast, reach, support)
   draw_footer(edit stage, app, forecast, reach)
   match app.game.phase {
     _ if app.is_paused => draw_rules(edit stage, support)

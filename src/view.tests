@@ -182,6 +182,13 @@ test "the rules card shows wool as holding the grub, and silk as not" {
   expect player.screen().contains(`Pale wool ▓▓▓▓▓▓ holds you. Dark silk \/\/\/\/\/ doesn't.`)
 }
 
+test "the rules card and the opening advice offer c" {
+  var player = Player.new()
+  expect player.advice().ends_with("Press c to plan.")
+  player.press("?")
+  expect player.screen().contains("c stops time to plan")
+}
+
 test "a win over par earns ☆ and one at par ★, which a worse win doesn't take away" {
   var player = Player.new()
   for (meal, verdict, badges) in [
@@ -307,7 +314,7 @@ test "every capital acts as its small letter, on every screen" {
   for player in players_in_every_phase() {
     var cramped = player
     cramped.session.resize((40, 10))
-    for before in [player, player.after("p"), cramped] {
+    for before in [player, player.after("p"), player.after("c"), cramped] {
       differing = "ABCDEFGHIJKLMNOPQRSTUVWXYZ".char_list().filter(letter => {
         (capital, small) = (before.after("{letter}"), before.after("{letter.lower_ascii()}"))
         capital.app != small.app or capital.session.has_quit() != small.session.has_quit()
@@ -381,8 +388,8 @@ test "the bottom line names only the keys that are of use, in each phase and in 
     .map(player => { (offered_keys(player), offered_keys(player.after("p"))) })
 
   expect offers == [
-    ("←→ ↑ ↓ Space n/b ?", "Enter n/b q"),
-    ("←→ ↑ ↓ Space Enter r p", "Enter r q"),
+    ("←→ ↑ ↓ Space c n/b ?", "Enter n/b q"),
+    ("←→ ↑ ↓ Space Enter c r p", "Enter r q"),
     ("r p", "Enter r q"),
     ("r p", "Enter r q"),
     ("←→ ↑ ↓ r p", "Enter r q"),
