@@ -82,3 +82,22 @@ test "r, n and b keep their rules, and leave the plan open" {
     expect player.cursor() == at(9, 2)
   }
 }
+
+test "however often and long I plan, the game goes on from the very moment that it stopped" {
+  (between_plans, in_plan) = (each(1, 3, 7), each(0ms, 30ms, 1s))
+  var steady = Player.new().after("sw"), planner = Player.new().after("sw")
+  for step in 1..=90 {
+    steady.pass(10ms)
+    planner.pass(10ms)
+    if step % between_plans == 0 {
+      planner.press("c")
+      planner.pass(in_plan)
+      if step % 2 == 0 { planner.tap("pp", tick_time) }
+      planner.press("c")
+    }
+
+    expect planner.app.game == steady.app.game
+  }
+
+  expect planner.app.game.yarn.pulled == 1
+}

@@ -32,10 +32,13 @@ pub fn Player.screen(edit self) -> Text { @frame().text() }
 pub fn Player.advice(edit self) -> Text { @screen().lines()[22].trim() }
 
 pub fn Player.wait(edit self, time: Duration) {
-  for _ in 0..time.ms() / tick_time.ms() {
-    @session.advance(tick_time)
-    _ = @frame()
-  }
+  for _ in 0..time.ms() / tick_time.ms() { @pass(tick_time) }
+}
+
+// Moves the clock on in one step, which needn't be a whole tick.
+pub fn Player.pass(edit self, time: Duration) {
+  @session.advance(time)
+  _ = @frame()
 }
 
 pub fn Player.press(edit self, keys: Str) {

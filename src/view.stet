@@ -3,6 +3,7 @@ import colors { ColorSupport }
 import extra/term_ui as ui
 import extra/tui { Frame, Key }
 import ./app { App }
+import ./beat { is_tick_due }
 import ./cards { draw_loss, draw_rules, draw_win }
 import ./forecast { Forecast }
 import ./game { Action, tick_time }
@@ -42,8 +43,8 @@ pub fn show(edit app: App, support: ColorSupport) {
     }
 
     handle_keys(edit app)
-    is_animated = app.is_running() or app.game.phase is :won
-    if is_animated and ui.every("tick", tick_time) { app.tick() }
+    if app.is_mid_attempt() and is_tick_due(app.is_running()) { app.tick() }
+    if app.game.phase is :won and ui.every("moth", tick_time) { app.tick() }
     are_wings_up = ui.elapsed().ms() / wingbeat.ms() % 2 == 0
     ui.canvas((edit frame) => draw(edit frame, app, are_wings_up, support))
   })
