@@ -1,6 +1,7 @@
 // The state around a game: which sweater is being played, the pause, the plan, and the best results
 // so far.
 import ./camera { Camera }
+import ./chalk { Chalk }
 import ./game { Action, Game }
 import ./pattern { Pattern }
 import ./plan { Plan }
@@ -13,6 +14,7 @@ pub type App {
   pub readonly is_paused: Bool = true,
   // This is none unless the plan is open, which it stays during a pause.
   pub readonly plan: Plan? = none,
+  chalks: Map<Pattern, Chalk> = Map(),
   pub readonly fewest_bites: Map<Pattern, Size> = Map(),
 }
   // The game is played by the rules of the sweater that's named, and that a win is scored for.
@@ -88,6 +90,26 @@ pub fn App.move_cursor(edit self, columns: Int, rows: Int) {
   if edit @plan is some(plan) { plan.move_cursor(columns, rows, @game.old_sweater()) }
 }
 
+// Returns this sweater's chalk.
+pub fn App.chalk(self) -> Chalk { @chalks.get(@pattern) else Chalk.new() }
+
+pub fn App.toggle_mark(edit self) {
+  claim identical(self, App { ..old self, plan: @plan, chalks: @chalks })
+
+  var chalk = @chalk()
+  edit plan = @plan else return
+  plan.toggle_mark(edit chalk, @game)
+  @chalks[@pattern] = chalk
+}
+
+pub fn App.wipe_chalk(edit self) {
+  claim identical(self, App { ..old self, plan: @plan, chalks: @chalks })
+
+  edit plan = @plan else return
+  @chalks[@pattern] = Chalk.new()
+  plan.start_over()
+}
+
 pub fn App.act(edit self, action: Action) {
   claim if old @is_paused or old @plan is not none {
     identical(self, old self)
@@ -138,6 +160,7 @@ pub fn App.go_on(edit self) {
 pub fn App.restart(edit self) {
   @game = @pattern.new_game()
   @camera = Camera.new()
+  if edit @plan is some(plan) { plan.start_over() }
 }
 
 // Starts a later or an earlier sweater. The first comes after the last.
@@ -154,4 +177,5 @@ pub fn App.change_sweater(edit self, offset: Int) {
   @pattern = Pattern.all[(Int(@pattern) + offset).floor_mod(Pattern.all.size)]
   @game = @pattern.new_game()
   @camera = Camera.new()
+  if edit @plan is some(plan) { plan.start_over() }
 }

@@ -16,6 +16,7 @@ pub const alarm = rgb(255, 84, 72)
 pub const amber = rgb(255, 176, 96)
 pub const grub_green = rgb(150, 240, 90)
 pub const mark_blue = rgb(80, 220, 255)
+pub const chalk_violet = rgb(232, 64, 255)
 pub const cursor_blue = rgb(84, 88, 255)
 
 // Wool is pale and silk is dark, so that footing can be told without telling hues apart. The

@@ -1,8 +1,11 @@
-// The plan, while it's open: a cursor on the old sweater.
+// The plan, while it's open: a cursor on the old sweater, and what the player was last told.
+import ./chalk { Chalk }
 import ./cloth { Cloth, Spot }
 import ./game { Game }
 
-pub type Plan { pub readonly cursor: Spot }
+pub type Notice = no_bite_left
+
+pub type Plan { pub readonly cursor: Spot, pub readonly notice: Notice? = none }
 
 pub fn Plan.new(game: Game) -> Plan {
   top_row = game.old_sweater().height() - 1
@@ -12,5 +15,19 @@ pub fn Plan.new(game: Game) -> Plan {
 // The cursor crosses gaps, but doesn't leave the chart.
 pub fn Plan.move_cursor(edit self, columns: Int, rows: Int, sweater: Cloth) {
   next = @cursor.moved(columns, rows)
-  if sweater.index_at(next) is not none { @cursor = next }
+  if sweater.index_at(next) is none { return }
+  @cursor = next
+  @notice = none
 }
+
+pub fn Plan.toggle_mark(edit self, edit chalk: Chalk, game: Game) {
+  index = game.old_sweater().index_at(@cursor) else panic("the cursor is off the chart")
+  match chalk.toggle(index, game) {
+    :done => @notice = none
+    :ignored => {}
+    :refused => @notice = :no_bite_left
+  }
+}
+
+// Forgets all but where the cursor is.
+pub fn Plan.start_over(edit self) { self = Plan { cursor: @cursor } }

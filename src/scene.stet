@@ -3,13 +3,16 @@ import colors { ColorSupport }
 import extra/tui { Frame }
 import ./app { App }
 import ./camera { Camera }
+import ./chalk { Chalk }
 import ./cloth { Cloth, Spot, Width }
 import ./color { Color }
 import ./fabric { Gauge, Placement, draw_sleeves, draw_stitch }
 import ./forecast { Forecast }
 import ./game { Game, landing, swing_ticks }
 import ./grub { Grub, Side }
-import ./palette { cursor_blue, dark_frame, dye, grub_green, muted, night, stitch_style, white }
+import ./palette {
+  chalk_violet, cursor_blue, dark_frame, dye, grub_green, muted, night, stitch_style, white,
+}
 import ./preview { draw_preview }
 import ./reach { Reach }
 
@@ -51,8 +54,22 @@ fn draw_flight(edit frame: Frame, app: App, support: ColorSupport) {
   draw_old_sweater(edit frame, game, support)
   draw_strand(edit frame, game)
   draw_loose_end(edit frame, game)
+  draw_chalk(edit frame, app.chalk(), game)
   if app.plan is some(plan) { draw_cursor(edit frame, plan.cursor) }
   if not game.grub.has_fallen_off() { draw_grub(edit frame, old_placement, game.grub) }
+}
+
+// A mark takes one cell, so that its stitch still shows as wool or silk, and keeps clear of the
+// grub.
+fn draw_chalk(edit frame: Frame, chalk: Chalk, game: Game) {
+  sweater = game.old_sweater()
+  for index in chalk.marks {
+    if not game.yarn.has(index) { continue }
+    spot = sweater.spot_of(index)
+    (column, top) = old_placement.corner(spot)
+    row = if spot == game.grub.spot and is_drawn_high(game.grub) { top + 1 } else { top }
+    frame.put(column + 1, row, "X", night.on(chalk_violet, bold: true))
+  }
 }
 
 // The cursor takes only a stitch's corners, so that its texture still shows.
@@ -195,9 +212,10 @@ const grub_style = night.on(grub_green, bold: true)
 // The grub takes half of a chunky stitch's height, so the color that it would eat shows beside it.
 fn draw_grub(edit frame: Frame, placement: Placement, grub: Grub) {
   (column, top) = placement.corner(grub.spot)
-  is_high = not grub.is_standing() and grub.motion is not :falling(1)
-  row = if is_high { top } else { top + placement.gauge.rows - 1 }
+  row = if is_drawn_high(grub) { top } else { top + placement.gauge.rows - 1 }
 
   // A jump above a collar is drawn short, since the heading is in the way.
   frame.put(column, max(row, 1), grub_body(placement.gauge, grub.facing), grub_style)
 }
+
+fn is_drawn_high(grub: Grub) -> Bool { not grub.is_standing() and grub.motion is not :falling(1) }

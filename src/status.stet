@@ -5,6 +5,7 @@ import ./forecast { Forecast }
 import ./game { Game, Phase }
 import ./palette { amber, grub_green, muted, night, white }
 import ./pattern { Pattern }
+import ./plan { Plan }
 import ./reach { Reach }
 
 pub fn draw_header(edit frame: Frame, app: App, reach: Reach) {
@@ -22,7 +23,8 @@ pub fn draw_header(edit frame: Frame, app: App, reach: Reach) {
 }
 
 pub fn draw_footer(edit frame: Frame, app: App, forecast: Forecast, reach: Reach) {
-  frame.put(1, frame.rows - 2, advice(app.game, forecast, reach), white.on(night))
+  line = if app.plan is some(plan) { plan_advice(plan) } else { advice(app.game, forecast, reach) }
+  frame.put(1, frame.rows - 2, line, white.on(night))
   keys = if app.is_paused {
     keys_in_pause(app.game.phase)
   } else if app.is_planning() {
@@ -46,7 +48,11 @@ fn keys_in_play(phase: Phase) -> Str {
 }
 
 fn keys_in_plan(phase: Phase) -> Str {
-  if phase is :waiting { "←→↑↓ move  n/b sweater  c close" } else { "←→↑↓ move  r retry  c close" }
+  if phase is :waiting {
+    "←→↑↓ move  Space chalk  Backspace wipe  n/b sweater  c close"
+  } else {
+    "←→↑↓ move  Space chalk  Backspace wipe  r retry  c close"
+  }
 }
 
 fn keys_in_pause(phase: Phase) -> Str {
@@ -78,6 +84,13 @@ table flight_advice(is_climbable: Bool, is_full: Bool, can_ride: Bool) -> Text? 
   false | true  | _     => "You're full, and there's still no way up. Press r to try again."
   false | false | true  => "You could ride from here, but there's no way up yet."
   false | false | false => none
+}
+
+fn plan_advice(plan: Plan) -> Text {
+  match plan.notice {
+    some(:no_bite_left) => "You'd have no bite left for that stitch, so it can't be chalked."
+    none => "Time has stopped. Chalk the stitches that you mean to eat."
+  }
 }
 
 // Says whether it would help to eat the >< stitch, if there is one.

@@ -78,7 +78,7 @@ fn handle_keys(edit app: App) {
   }
 }
 
-// The keys that move the grub move the cursor instead.
+// The keys that move the grub move the cursor instead, and the one that nibbles chalks.
 fn handle_plan_keys(edit app: App) {
   for (key, action) in actions {
     if not is_pressed(key) { continue }
@@ -86,10 +86,13 @@ fn handle_plan_keys(edit app: App) {
       :step(side) => app.move_cursor(side.step, 0)
       :jump => app.move_cursor(0, 1)
       :drop => app.move_cursor(0, -1)
-      :nibble | :ride => {}
+      :nibble => app.toggle_mark()
+      :ride => {}
     }
   }
 
+  // Some terminals send Ctrl-H for Backspace.
+  if is_pressed(:backspace) or ui.is_pressed(:char('h'), mods: :ctrl) { app.wipe_chalk() }
   if is_pressed(:escape) { app.toggle_plan() }
 }
 

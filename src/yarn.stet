@@ -108,6 +108,15 @@ pub fn Yarn.bite(edit self, index: Size) {
   prove uneaten(@stitches) == uneaten(whole)[..place] + uneaten(whole)[place + 1..]
 }
 
+// Returns the yarn as it would be if those of these stitches that are still there were eaten.
+pub fn Yarn.without(self, meal: Set<Size>) -> Yarn {
+  stitches = List.filled_by(@stitches.size, i => {
+    Stitch { ..@stitches[i], is_eaten: @stitches[i].is_eaten or (meal.has(i) and @has(i)) }
+  })
+
+  Yarn { stitches, pulled: @pulled }
+}
+
 spec fn uneaten(stitches: [Stitch]) -> [Stitch] { stitches.filter(stitch => not stitch.is_eaten) }
 
 // The uneaten stitches are those before any one stitch, that one unless it's eaten, and those
