@@ -2,6 +2,7 @@
 // so far.
 import ./camera { Camera }
 import ./chalk { Chalk }
+import ./forecast { Forecast }
 import ./game { Action, Game }
 import ./pattern { Pattern }
 import ./plan { Plan }
@@ -92,6 +93,11 @@ pub fn App.move_cursor(edit self, columns: Int, rows: Int) {
 
 // Returns this sweater's chalk.
 pub fn App.chalk(self) -> Chalk { @chalks.get(@pattern) else Chalk.new() }
+
+pub fn App.forecast(self) -> Forecast {
+  plan = @plan else return Forecast.of(@game)
+  Forecast.of_plan(@game, @chalk(), plan.cursor)
+}
 
 pub fn App.toggle_mark(edit self) {
   claim identical(self, App { ..old self, plan: @plan, chalks: @chalks })

@@ -1,5 +1,6 @@
 // The marks on one old sweater. They're only a plan, and the game knows nothing about them.
 import ./game { Game }
+import ./yarn { Yarn }
 
 // `marks` are counted along the yarn. One on a stitch that's been eaten or pulled doesn't count,
 // but is kept for the next attempt.
@@ -11,6 +12,12 @@ pub fn Chalk.new() -> Chalk { Chalk {} }
 // too many.
 pub fn Chalk.spare_bites(self, game: Game) -> Int {
   game.rules.appetite - game.yarn.without(@marks).bites()
+}
+
+// Returns the yarn after the real bites and the marks that count, or without any of the marks if
+// there are too many.
+pub fn Chalk.planned_yarn(self, game: Game) -> Yarn {
+  if @spare_bites(game) < 0 { game.yarn } else { game.yarn.without(@marks) }
 }
 
 pub fn Chalk.can_mark(self, index: Size, game: Game) -> Bool {

@@ -25,6 +25,20 @@ fn Player.marks(edit self) -> List<Spot> {
   all_spots().filter(spot => screen.marks(old_area, spot).contains("X"))
 }
 
+// Returns what the heading says after the bites.
+fn Player.heading(edit self) -> Text {
+  var heading = ""
+  for char in @screen().lines()[0].char_list()[51..] { heading.push_char(char) }
+  heading.trim()
+}
+
+// Returns how each of the preview's stitches looks.
+fn Player.preview(edit self) -> List<Text> {
+  (screen, width) = (Screen.of(@frame()), @app.pattern.new_width)
+  area = Area { left: 68 - width, bottom: 20, width, height: 20, columns: 2, rows: 1 }
+  List.filled_by(20 * width, i => screen.look(area, Spot { column: i % width, row: i / width }))
+}
+
 test "c opens the plan only before the first move or in the flight, and not under a card" {
   for player in players_in_every_phase() {
     can_plan = player.app.game.phase is :waiting | :fleeing(_)
@@ -219,4 +233,85 @@ test "chalked wool and chalked silk differ in texture, also when loose or under 
   player.tap("sss", 1s)
   while player.app.game.yarn.pulled < 15 { player.wait(tick_time) }
   expect player.cells(5, 5, 11) == "≈X≈≈X≈" and player.cells(6, 5, 11) == "≈▒≈ ≈ "
+}
+
+test "the plan's heading follows each mark, and the real one ignores them" {
+  var player = Player.new().after("bc")
+  expect player.heading() == "Plan: stuck at row 3 of 20"
+  expect player.cursor() == at(9, 1) and player.after("\x1b[A\x1b[D").cursor() == at(9, 1)
+  for (row, column, heading) in [
+    (8, 9, "Plan: stuck at row 10 of 20"),
+    (6, 2, "Plan: stuck at row 11 of 19"),
+    (4, 4, "Plan: stuck at row 15 of 19"),
+    (3, 1, "Plan: the way up is open"),
+    (6, 2, "Plan: stuck at row 10 of 19"),
+  ] {
+    player.chalk(row, column)
+    expect player.heading() == heading
+  }
+
+  player.press("c")
+  player.wait(5s)
+  expect player.heading() == "Stuck at row 3 of 20" and player.screen().contains("Bites ●●●●●● ")
+  expect player.marks() == [at(8, 9), at(4, 4), at(3, 1)] and player.app.game.yarn.pulled == 0
+  var unplanned = Player.new().after("b")
+  expect player.preview() == unplanned.preview()
+}
+
+test "a chalked stitch that's been eaten counts once" {
+  var player = Player.new().after("nc")
+  player.chalk(9, 1)
+  player.chalk(4, 13)
+  expect player.heading() == "Plan: the way up is open"
+  planned = player.preview()
+  player.press("c")
+  expect player.heading() == "Stuck at row 8 of 15"
+  player.press("s")
+  expect player.advice() == "Without the >< stitch: stuck at row 10 of 15"
+  player.press(" c")
+  expect player.heading() == "Plan: the way up is open" and player.preview() == planned
+}
+
+test "a chalked stitch that's been pulled doesn't count until r brings it back" {
+  var player = Player.new().after("c")
+  player.chalk(9, 15)
+  expect player.heading() == "Plan: the way up is open"
+  player.press("cd")
+  player.wait(2s)
+  player.press("c" + "d".repeat(13))
+  expect player.heading() == "Plan: stuck at row 5 of 17" and player.cursor() == at(9, 15)
+  before = player.app
+  player.press(" ")
+  player.wait(20s)
+  expect player.app == before
+  player.press("r")
+  expect player.marks() == [at(9, 15)] and player.heading() == "Plan: the way up is open"
+  player.press("n")
+  expect player.app.pattern == :heart and player.marks() == []
+  expect player.after("b").marks() == [at(9, 15)]
+}
+
+test "the preview ignores the marks once they outnumber the bites left" {
+  var player = Player.new().after("c")
+  for column, verdict in ["the way up is open", "the way up is open", "stuck at row 5 of 17"] {
+    player.chalk(9, column + 1)
+    expect player.heading() == "Plan: {verdict}"
+  }
+
+  player.chalk(9, 4)
+  expect player.marks().size == 3 and player.advice().contains("no bite left")
+  player.press("cddds ")
+  real = player.preview()
+  player.press("c")
+  expect player.heading() == "Plan: too many bites" and player.preview() == real
+  expect not player.after("s").screen().contains("><")
+  expect player.after("a ").heading() == "Plan: stuck at row 5 of 17"
+  player.press("\x7f")
+  expect player.heading() == "Plan: the way up is open"
+}
+
+test "in the plan, >< and its arrows and advice are as they'd be with the grub at the cursor" {
+  var planner = Player.new().after("ncsw"), grub = Player.new().after("ns")
+  expect planner.preview() == grub.preview() and planner.advice() == grub.advice()
+  expect not planner.after(" ").screen().contains("><")
 }

@@ -15,15 +15,26 @@ pub fn draw_header(edit frame: Frame, app: App, reach: Reach) {
   frame.put(30, 0, "Par {app.pattern.par}   Bites", muted.on(night))
   belly = "●".repeat(app.game.rules.appetite - bites) + "○".repeat(bites)
   frame.put(44, 0, belly, grub_green.on(night))
-  if reach.is_climbable() {
-    frame.put(59, 0, "The way up is open", grub_green.on(night, bold: true))
+  (open_style, shut_style) = (grub_green.on(night, bold: true), amber.on(night))
+  if app.plan is not none and app.chalk().spare_bites(app.game) < 0 {
+    frame.put(52, 0, "Plan: too many bites", shut_style)
+  } else if app.plan is not none {
+    style = if reach.is_climbable() { open_style } else { shut_style }
+    frame.put(52, 0, "Plan: {verdict(reach)}", style)
+  } else if reach.is_climbable() {
+    frame.put(59, 0, "The way up is open", open_style)
   } else {
-    frame.put(58, 0, "Stuck at row {reach.rows_climbed} of {reach.rows}", amber.on(night))
+    frame.put(58, 0, "Stuck at row {reach.rows_climbed} of {reach.rows}", shut_style)
   }
 }
 
 pub fn draw_footer(edit frame: Frame, app: App, forecast: Forecast, reach: Reach) {
-  line = if app.plan is some(plan) { plan_advice(plan) } else { advice(app.game, forecast, reach) }
+  line = if app.plan is some(plan) {
+    plan_advice(plan, forecast)
+  } else {
+    advice(app.game, forecast, reach)
+  }
+
   frame.put(1, frame.rows - 2, line, white.on(night))
   keys = if app.is_paused {
     keys_in_pause(app.game.phase)
@@ -86,10 +97,10 @@ table flight_advice(is_climbable: Bool, is_full: Bool, can_ride: Bool) -> Text? 
   false | false | false => none
 }
 
-fn plan_advice(plan: Plan) -> Text {
+fn plan_advice(plan: Plan, forecast: Forecast) -> Text {
   match plan.notice {
     some(:no_bite_left) => "You'd have no bite left for that stitch, so it can't be chalked."
-    none => "Time has stopped. Chalk the stitches that you mean to eat."
+    none => bite_advice(forecast) else "Time has stopped. Chalk the stitches that you mean to eat."
   }
 }
 

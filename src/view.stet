@@ -5,7 +5,6 @@ import extra/tui { Frame, Key }
 import ./app { App }
 import ./beat { is_tick_due }
 import ./cards { draw_loss, draw_rules, draw_win }
-import ./forecast { Forecast }
 import ./game { Action, tick_time }
 import ./palette { dark_frame }
 import ./reach { Reach }
@@ -98,7 +97,7 @@ fn handle_plan_keys(edit app: App) {
 
 fn draw(edit frame: Frame, app: App, are_wings_up: Bool, support: ColorSupport) {
   var stage = dark_frame(stage_columns, stage_rows)
-  forecast = Forecast.of(app.game)
+  forecast = app.forecast()
   reach = Reach.of(forecast.sweater)
   draw_header(edit stage, app, reach)
   draw_game(edit stage, app, forecast, reach, support)
