@@ -2,9 +2,10 @@
 // hand.
 import colors { ColorSupport }
 import random
+import extra/tui { Frame }
 import ./app { App }
 import ./bot
-import ./cloth { Spot }
+import ./cloth { Cloth, Spot }
 import ./game { tick_time }
 import ./helpers { knit_by_hand }
 import ./palette { night, shadow }
@@ -35,12 +36,13 @@ fn old_chart(app: App) -> List<Text> {
   chart
 }
 
-// Knits the pattern's chart again without the eaten stitches, under blank rows up to `height`.
-fn new_chart(app: App, height: Size) -> List<Text> {
+// Knits the pattern's chart again without the eaten stitches or the planned ones, under blank rows
+// up to `height`.
+fn new_chart(app: App, height: Size, planned: [Size] = []) -> List<Text> {
   var colors = List<Color>(), index = 0
   for number, line in app.pattern.chart() {
     for letter in if number % 2 == 0 { line.char_list().reversed() } else { line.char_list() } {
-      if not app.game.yarn.stitches[index].is_eaten {
+      if not app.game.yarn.stitches[index].is_eaten and not planned.has(index) {
         colors.push(Color.from_letter(letter) else panic("a chart has an unknown letter"))
       }
 
@@ -100,16 +102,23 @@ fn edible_place(app: App) -> Int? {
   index - yarn.stitches[..index].count(stitch => stitch.is_eaten)
 }
 
-fn check_preview(screen: Screen, app: App) {
+// Returns the new sweater after these stitches are really bitten, one by one.
+fn sweater_after(app: App, meal: [Size]) -> Cloth {
+  var yarn = copy app.game.yarn
+  for index in meal { yarn.bite(index) }
+  yarn.new_sweater(app.pattern.new_width)
+}
+
+// `edible` is where the >< mark should be.
+fn check_preview(screen: Screen, app: App, edible: Int?, planned: [Size] = []) {
   area = preview_area(app)
-  edible = edible_place(app)
   hidden = if app.game.phase is :climbing | :won {
     some(grub_up_to(app, 19))
   } else {
     edible.map(place => new_spot(app, place))
   }
 
-  chart = new_chart(app, area.height)
+  chart = new_chart(app, area.height, planned)
   var expected = copy chart
   if hidden is some(spot) {
     edit line = expected[area.height - 1 - spot.row]
@@ -121,8 +130,8 @@ fn check_preview(screen: Screen, app: App) {
 
   // Wool is bright if it's in reach. After the mark, it points to any silk that it would replace.
   // Silk is only a dot until it's knitted.
-  reach = Reach.of(app.game.new_sweater())
-  for place in 0..135 - app.game.yarn.bites() {
+  reach = Reach.of(sweater_after(app, planned))
+  for place in 0..135 - app.game.yarn.bites() - planned.size {
     spot = new_spot(app, place)
     letter = expected[area.height - 1 - spot.row][spot.column]
     if letter is 'a'..='z' {
@@ -186,9 +195,10 @@ fn check_close_up(screen: Screen, app: App) {
   expect screen.grubs(preview_area(app)) == [grub_up_to(app, 19)]
 }
 
-fn verdict(app: App) -> Text {
-  highest = Reach.of(app.game.new_sweater()).footholds.keys().map(spot => spot.row + 1).max() else 0
-  rows = new_chart(app, 20).count(line => not line.is_blank())
+fn verdict(app: App, planned: [Size] = []) -> Text {
+  highest =
+    Reach.of(sweater_after(app, planned)).footholds.keys().map(spot => spot.row + 1).max() else 0
+  rows = new_chart(app, 20, planned).count(line => not line.is_blank())
   if highest == rows { " The way up is open" } else { "Stuck at row {highest} of {rows}" }
 }
 
@@ -234,7 +244,7 @@ fn check_screen(edit player: Player) {
   if phase is :swinging(_) {
     check_swing(screen, player.app)
   } else {
-    check_preview(screen, player.app)
+    check_preview(screen, player.app, edible_place(player.app))
   }
 
   if phase is :waiting | :fleeing(_) | :holding_on { check_old_sweater(screen, player.app) }
@@ -255,6 +265,98 @@ test "whatever is pressed, the screen has the colors that the bites leave" {
   }
 
   expect most_bites >= 2
+}
+
+// The plan's rules, followed by hand. `marks` is in the order that they were chalked.
+type PlanByHand { marks: List<Size> = [], column: Int = 0, row: Int = 8 }
+
+fn bites_left(app: App) -> Int { app.pattern.par + 2 - app.game.yarn.bites() }
+
+fn PlanByHand.index(self) -> Size { along_yarn(@column, @row) }
+
+fn PlanByHand.counted(self, app: App) -> List<Size> {
+  @marks.filter(mark => app.game.yarn.has(mark))
+}
+
+fn PlanByHand.could_chalk(self, app: App) -> Bool {
+  app.game.yarn.has(@index()) and not @marks.has(@index()) and @counted(app).size < bites_left(app)
+}
+
+fn PlanByHand.press(edit self, key: Char, app: App) {
+  index = @index()
+  match key {
+    'a' => @column = max(@column - 1, 0)
+    'd' => @column = min(@column + 1, 14)
+    's' => @row = max(@row - 1, 0)
+    'w' => @row = min(@row + 1, 8)
+    ' ' if @could_chalk(app) => @marks.push(index)
+    ' ' if app.game.yarn.has(index) => @marks.retain(mark => mark != index)
+    else => {}
+  }
+}
+
+fn PlanByHand.check(self, frame: Frame, app: App) {
+  (screen, lines) = (Screen.of(frame), frame.text().lines().map(line => copy line))
+  counted = @counted(app)
+  is_too_many = counted.size > bites_left(app)
+  planned = if is_too_many { List<Size>() } else { copy counted }
+  heading = if is_too_many { "too many bites" } else { verdict(app, planned).trim().lower_ascii() }
+  expect lines[0].ends_with(" Plan: {heading}")
+  for row in 0..9 {
+    for column in 0..15 {
+      marks = screen.marks(old_area, Spot { column, row })
+      expect marks.contains("X") == counted.has(along_yarn(column, row))
+      expect marks.chars.any(mark => mark is '┏' | '┗') == ((column, row) == (@column, @row))
+    }
+  }
+
+  if not @could_chalk(app) {
+    expect not lines[22].contains("><")
+    return check_preview(screen, app, none, planned)
+  }
+
+  index = @index()
+  eaten_before = app.game.yarn.stitches[..index].count(stitch => stitch.is_eaten)
+  check_preview(screen, app, index - eaten_before - planned.count(mark => mark < index), planned)
+  outcome = verdict(app, planned + [index]).trim().lower_ascii()
+  expect lines[22].trim() == "Without the >< stitch: {outcome}"
+}
+
+test "whatever is chalked, eaten and pulled, the plan shows what eating its marks would make" {
+  set_time_limit(120s)
+  sweater = each(0..Pattern.all.size)
+  var rng = random.new(sweater), player = Player.new(), plan = PlanByHand {}
+  var was_too_many = false, was_mark_gone = false
+  player.press("n".repeat(sweater))
+
+  // Each round has the keys for the plan and then for the flight. The first two use up the bites,
+  // and eat a chalked stitch and then an unchalked one.
+  var rounds: List<(Text, Text)> = [(" d".repeat(7), "s "), ("", "rddddddds ")]
+  for _ in 0..12 {
+    keys = List.filled_by(8, _ => ["a", "d", "d", "w", "s", " ", " ", " "][rng.below(8)])
+    rounds.push((keys.join(""), ["s ", "dd", "d ", "ds", "r"][rng.below(5)]))
+  }
+
+  for (plan_keys, flight_keys) in rounds {
+    player.press("c")
+    (plan.column, plan.row) =
+      (player.app.game.grub.spot.column, min(player.app.game.grub.spot.row, 8))
+    plan.check(player.frame(), player.app)
+    was_too_many = was_too_many or plan.counted(player.app).size > bites_left(player.app)
+    was_mark_gone = was_mark_gone or plan.counted(player.app).size < plan.marks.size
+    for key in plan_keys.chars {
+      plan.press(key, player.app)
+      player.press("{key}")
+      plan.check(player.frame(), player.app)
+    }
+
+    player.press("c" + flight_keys)
+    player.wait(1s)
+    if player.app.game.phase is :lost(_) { player.press("r") }
+    check_preview(Screen.of(player.frame()), player.app, edible_place(player.app))
+  }
+
+  expect was_too_many and was_mark_gone
 }
 
 test "the screen shows what holds the grub, all the way from the collar to a win" {
