@@ -7,6 +7,9 @@ import ./game { Action, Game }
 import ./pattern { Pattern }
 import ./plan { Plan }
 
+// What a win earns.
+pub type Star = hollow | solid
+
 pub type App {
   pub readonly pattern: Pattern,
   pub readonly game: Game,
@@ -16,7 +19,7 @@ pub type App {
   // This is none unless the plan is open, which it stays during a pause.
   pub readonly plan: Plan? = none,
   chalks: Map<Pattern, Chalk> = Map(),
-  pub readonly fewest_bites: Map<Pattern, Size> = Map(),
+  pub readonly stars: Map<Pattern, Star> = Map(),
 }
   // The game is played by the rules of the sweater that's named, and that a win is scored for.
   claim @game.rules.new_width == @pattern.new_width
@@ -38,23 +41,26 @@ pub type App {
     if old @plan is not none or @plan is not none { @game == old @game or @game.phase is :waiting }
   }
 
-  // Only a win changes a score, and only its own sweater's, for the better.
+  // Only a win changes a star, and only its own sweater's, for the better.
   claim every method {
     every pattern: Pattern {
-      before = (old @fewest_bites).get(pattern)
-      bites = @game.yarn.bites()
-      @fewest_bites.get(pattern) == before
+      before = (old @stars).get(pattern)
+      @stars.get(pattern) == before
         or (@game.phase is :won
           and pattern == @pattern
-          and @fewest_bites.get(pattern) == bites
-          and if before is some(fewest) { bites < fewest })
+          and @stars.get(pattern) == @deserved_star()
+          and before != Star.solid)
     }
   }
 
-// If the game is won, the sweater's score is at least that good.
+spec fn App.deserved_star(self) -> Star {
+  if @game.yarn.bites() <= @pattern.par { :solid } else { :hollow }
+}
+
+// If the game is won, the sweater's star is at least as good as that win deserves.
 spec fn App.has_scored(self) -> Bool {
   if @game.phase is :won {
-    @fewest_bites.get(@pattern) is some(fewest) and fewest <= @game.yarn.bites()
+    @stars.get(@pattern) is some(star) and (star == :solid or star == @deserved_star())
   }
 }
 
@@ -144,9 +150,9 @@ pub fn App.tick(edit self) {
 
 fn App.record_win(edit self) {
   if @game.phase is not :won { return }
-  bites = @game.yarn.bites()
-  edit fewest = @fewest_bites.get_or_insert(@pattern, bites)
-  fewest = min(fewest, bites)
+  is_perfect = @game.yarn.bites() <= @pattern.par
+  edit star = @stars.get_or_insert(@pattern, :hollow)
+  if is_perfect { star = :solid }
 }
 
 // Takes the obvious next step: out of the rules or the plan, across the yarn, or on from a win or

@@ -35,17 +35,21 @@ test "a loss goes on to the same sweater, as good as new" {
   app.act(:drop)
   app.act(:nibble)
   for _ in 0..1000 { app.tick() }
-  expect app.game.phase is :lost(_) and app.fewest_bites.is_empty()
+  expect app.game.phase is :lost(_) and app.stars.is_empty()
   app.go_on()
   expect app.game == Pattern.stripes.new_game()
 }
 
-test "a win goes on to the next sweater, and the fewest bites are remembered" {
+test "a win goes on to the next sweater, and the best star is remembered" {
   var app = resumed()
-  for (meal, fewest) in [([32, 110][..], 2), ([32][..], 1), ([32, 110][..], 1)] {
+  for (meal, star) in [
+    ([32, 110][..], Star.hollow),
+    ([32][..], Star.solid),
+    ([32, 110][..], Star.solid),
+  ] {
     app.restart()
     app.win_by_eating(meal.map(index => Size(index)))
-    expect app.fewest_bites.get(:stripes) == fewest
+    expect app.stars.get(:stripes) == star
   }
 
   app.go_on()

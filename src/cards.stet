@@ -88,7 +88,7 @@ pub fn draw_win(edit frame: Frame, app: App, are_wings_up: Bool) {
     "and par is {app.pattern.par}"
   }
 
-  is_all_won = app.fewest_bites.size == Pattern.all.size
+  is_all_won = app.stars.size == Pattern.all.size
   lines = moth(are_wings_up).map(row => line(" ".repeat(9) + row, dye(:cream).on(shadow))) + [
     line(""),
     line(
@@ -109,9 +109,12 @@ pub fn draw_win(edit frame: Frame, app: App, are_wings_up: Bool) {
 }
 
 fn badge(app: App, pattern: Pattern) -> Str {
-  claim (result == "·") == not app.fewest_bites.has(pattern)
-  claim (result == "★") == (app.fewest_bites.get(pattern) is some(bites) and bites <= pattern.par)
+  claim (result == "·") == not app.stars.has(pattern)
+  claim (result == "★") == (app.stars.get(pattern) is some(:solid))
 
-  bites = app.fewest_bites.get(pattern) else return "·"
-  if bites <= pattern.par { "★" } else { "☆" }
+  match app.stars.get(pattern) {
+    some(:solid) => "★"
+    some(:hollow) => "☆"
+    none => "·"
+  }
 }

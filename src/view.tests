@@ -368,7 +368,7 @@ test "n and b do nothing during an attempt, paused or not, and never cost a star
       for (key, neighbor) in [("n", Pattern.heart), ("b", Pattern.snow)] {
         app = before.after(key).app
         if before.app.game.phase is :waiting | :won | :lost(_) {
-          expect app.pattern == neighbor and app.fewest_bites.get(:stripes) == 1
+          expect app.pattern == neighbor and app.stars.get(:stripes) is some(:solid)
         } else {
           is_unchanged = app == before.app
           expect is_unchanged
