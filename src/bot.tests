@@ -1,23 +1,11 @@
 // A player for the tests, who presses keys at a steady pace, by default four a second.
 import ./game { Action, Game }
 import ./grub { Grub }
-import ./pattern { Pattern }
 
 pub const ticks_per_press = 5
 
 // The slowest human pace, in ticks for a press.
 pub const slowest_pace = 8
-
-// One way to open each sweater at par: the stitches to eat, counted along the yarn.
-pub table answer(pattern: Pattern) -> List<Size> {
-  :stripes => [32]
-  :heart   => [32, 87]
-  :robot   => [36, 104]
-  :argyle  => [15, 45, 73]
-  :waves   => [44, 78, 85]
-  :moth    => [37, 61, 85, 100]
-  :snow    => [23, 46, 78, 104]
-}
 
 pub table key_for(action: Action) -> Str {
   :step(:left)  => "a"

@@ -5,7 +5,7 @@ import unix { FakeTerminal }
 import extra/tui
 import ./bot
 import ./game { tick_time }
-import ./pattern { Pattern }
+import ./pattern { Pattern, answer }
 
 with Env = FakeEnv.new(),
   Log = FakeLog.new(),
@@ -32,7 +32,7 @@ test "all the sweaters can be played through from the keyboard" {
     time += 1s
 
     // The first key starts the ticks, and the rest are kept clear of them.
-    presses = bot.play(pattern.new_game(), bot.answer(pattern), pace) else panic("no win")
+    presses = bot.play(pattern.new_game(), answer(pattern), pace) else panic("no win")
     for number, press in presses {
       if press is some(action) {
         Stdin.after(if number == 0 { time } else { time + 10ms }, bot.key_for(action))

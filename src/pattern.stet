@@ -40,6 +40,18 @@ pub fn Pattern.new_game(self) -> Game {
   Game.new(unravel_chart(@chart()), rules)
 }
 
+// One way to open each sweater at par, which the hints give away: the stitches to eat, counted
+// along the yarn.
+pub table answer(pattern: Pattern) -> List<Size> {
+  :stripes => [32]
+  :heart   => [32, 87]
+  :robot   => [36, 104]
+  :argyle  => [15, 45, 73]
+  :waves   => [44, 78, 85]
+  :moth    => [37, 61, 85, 100]
+  :snow    => [23, 46, 78, 104]
+}
+
 // The letters are those of Color, so the capitals are woolly. The top row becomes the baby's hem,
 // which has to be solid to land on, and the ride starts from the bottom left stitch.
 pub fn Pattern.chart(self) -> [Str; chart_height] {

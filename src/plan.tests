@@ -1,8 +1,7 @@
 // Plans through the real view. Rows and columns count from 1 here, as they do for a player.
 import colors { ColorSupport }
-import ./bot
 import ./game { tick_time }
-import ./pattern { Pattern }
+import ./pattern { Pattern, answer }
 import ./player { Player, players_in_every_phase }
 import ./screen { Area, Screen }
 
@@ -184,7 +183,7 @@ test "each sweater keeps its chalk through a loss, a win and a change of sweater
   expect player.app.game.phase is :lost(_)
   player.press("\r")
   expect player.marks() == [at(8, 3)]
-  player.play(bot.answer(:stripes), until: _ => false)
+  player.play(answer(:stripes), until: _ => false)
   player.press("\r")
   expect player.app.pattern == :heart and player.marks() == []
   expect player.after("b").marks() == [at(8, 3)]

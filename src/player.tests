@@ -5,6 +5,7 @@ import extra/tui { Frame }
 import ./app { App }
 import ./bot
 import ./game { Game, tick_time }
+import ./pattern { answer }
 import ./screen { Screen }
 import ./view { show }
 
@@ -80,7 +81,7 @@ pub fn Player.play(edit self, meal: [Size], until: fn(Game) -> Bool) {
 // Returns a player in each of a game's seven phases, in order. All of them have won a star.
 pub fn players_in_every_phase() -> List<Player> {
   var player = Player.new()
-  player.play(bot.answer(:stripes), until: _ => false)
+  player.play(answer(:stripes), until: _ => false)
   player.press("r")
   var players: List<Player> = [player]
   player.press("s ")

@@ -9,7 +9,7 @@ import ./cloth { Cloth, Spot }
 import ./game { tick_time }
 import ./helpers { knit_by_hand }
 import ./palette { night, shadow }
-import ./pattern { Pattern }
+import ./pattern { Pattern, answer }
 import ./player { Player, players_in_every_phase }
 import ./reach { Reach }
 import ./screen { Area, Screen, Shades }
@@ -363,7 +363,7 @@ test "the screen shows what holds the grub, all the way from the collar to a win
   pattern = each(Pattern.all)
   var player = Player.new()
   player.press("n".repeat(Int(pattern)))
-  for press in bot.play(pattern.new_game(), bot.answer(pattern)) else panic("no win") {
+  for press in bot.play(pattern.new_game(), answer(pattern)) else panic("no win") {
     if press is some(action) { player.press(bot.key_for(action)) }
     for _ in 0..bot.ticks_per_press {
       check_screen(edit player)
@@ -377,10 +377,7 @@ test "the screen shows what holds the grub, all the way from the collar to a win
 test "the close-up follows the grub back down, even with the key held" {
   ticks_per_press = each(bot.ticks_per_press, 1)
   var player = Player.new()
-  player.play(
-    bot.answer(:stripes),
-    until: game => game.phase is :climbing and game.grub.spot.row >= 14,
-  )
+  player.play(answer(:stripes), until: game => game.phase is :climbing and game.grub.spot.row >= 14)
   for _ in 0..40 {
     player.press("s")
     player.wait(tick_time * ticks_per_press)
@@ -431,7 +428,7 @@ test "on any terminal, two stitches that look the same give the same footing" {
   support = each(ColorSupport.all)
   var player = Player.new(), seen = Map<Text, Footing>()
   for pattern in Pattern.all {
-    for press in bot.play(pattern.new_game(), bot.answer(pattern)) else panic("no win") {
+    for press in bot.play(pattern.new_game(), answer(pattern)) else panic("no win") {
       if player.app.game.phase is not (:waiting | :fleeing(_)) { break }
       screen = player.on_terminal(support)
       for (area, spot, footing) in footings(player.app) {
@@ -449,10 +446,7 @@ test "on any terminal, two stitches that look the same give the same footing" {
 
 test "the grub stays in the close-up when a held key repeats between two ticks" {
   var player = Player.new()
-  player.play(
-    bot.answer(:stripes),
-    until: game => game.phase is :climbing and game.grub.spot.row >= 15,
-  )
+  player.play(answer(:stripes), until: game => game.phase is :climbing and game.grub.spot.row >= 15)
   player.wait(1s)
   for _ in 0..40 {
     player.press("s")

@@ -1,7 +1,6 @@
-import ./bot
 import ./cloth { Spot }
 import ./game { tick_time }
-import ./pattern { Pattern }
+import ./pattern { Pattern, answer }
 import ./player { Player, players_in_every_phase }
 
 test "the screen shows both sweaters, with wool and silk in different textures" {
@@ -104,7 +103,7 @@ test "the ride shows the rest unravel and the swing, and ends within 4 s on the 
     expect player.app.game.yarn.pulled == 0
   } else {
     player.play(
-      bot.answer(pattern),
+      answer(pattern),
       until: game => game.can_ride() and game.yarn.bites() == pattern.par,
     )
   }
@@ -135,7 +134,7 @@ test "the advice follows the way up, from the collar to the climb" {
   expect player.advice() == "Without the >< stitch: the way up is open"
   for (until_ride, advice) in [(false, "That can be climbed!"), (true, "Press Enter to ride")] {
     player.press("r")
-    player.play(bot.answer(:stripes), until: game => if until_ride {
+    player.play(answer(:stripes), until: game => if until_ride {
       game.can_ride() and game.yarn.bites() == 1
     } else {
       game.yarn.bites() == 1
@@ -205,7 +204,7 @@ test "a win over par earns ☆ and one at par ★, which a worse win doesn't tak
 
   // Each sweater is judged by its own par.
   player.press("\r")
-  player.play(bot.answer(:heart), until: _ => false)
+  player.play(answer(:heart), until: _ => false)
   expect player.screen().contains("It took 2 bites, which is perfect.")
   expect player.screen().contains("Sweaters  ★ ★ · · · · ·")
 }
@@ -327,7 +326,7 @@ test "every capital acts as its small letter, on every screen" {
 
 test "q after a win shows the rules and keeps the star, and only a second q quits" {
   var player = Player.new()
-  player.play(bot.answer(:stripes), until: _ => false)
+  player.play(answer(:stripes), until: _ => false)
   player.press("q")
   expect not player.session.has_quit()
   expect player.screen().contains("HAND-ME-DOWN")
