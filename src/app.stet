@@ -4,7 +4,7 @@ import ./camera { Camera }
 import ./chalk { Chalk }
 import ./forecast { Forecast }
 import ./game { Action, Game }
-import ./pattern { Pattern }
+import ./pattern { Pattern, answer }
 import ./plan { Plan }
 
 // What a win earns.
@@ -19,6 +19,7 @@ pub type App {
   // This is none unless the plan is open, which it stays during a pause.
   pub readonly plan: Plan? = none,
   chalks: Map<Pattern, Chalk> = Map(),
+  pub readonly hinted: Set<Pattern> = Set(),
   pub readonly stars: Map<Pattern, Star> = Map(),
 }
   // The game is played by the rules of the sweater that's named, and that a win is scored for.
@@ -41,6 +42,17 @@ pub type App {
     if old @plan is not none or @plan is not none { @game == old @game or @game.phase is :waiting }
   }
 
+  // A hint is never forgotten, and only the sweater that it was given on pays for it.
+  claim every method {
+    every pattern: Pattern {
+      @hinted.has(pattern) == (old @hinted).has(pattern)
+        or (@hinted.has(pattern)
+          and pattern == @pattern
+          and @plan is some(plan)
+          and plan.notice is some(:hint(_)))
+    }
+  }
+
   // Only a win changes a star, and only its own sweater's, for the better.
   claim every method {
     every pattern: Pattern {
@@ -54,7 +66,7 @@ pub type App {
   }
 
 spec fn App.deserved_star(self) -> Star {
-  if @game.yarn.bites() <= @pattern.par { :solid } else { :hollow }
+  if @game.yarn.bites() <= @pattern.par and not @hinted.has(@pattern) { :solid } else { :hollow }
 }
 
 // If the game is won, the sweater's star is at least as good as that win deserves.
@@ -119,7 +131,16 @@ pub fn App.wipe_chalk(edit self) {
 
   edit plan = @plan else return
   @chalks[@pattern] = Chalk.new()
-  plan.start_over()
+  plan.clear_notice()
+}
+
+pub fn App.ask_for_hint(edit self) {
+  claim identical(self, App { ..old self, plan: @plan, hinted: @hinted })
+  claim @hinted.has(@pattern)
+    == ((old @hinted).has(@pattern) or (@plan is not none and @game.phase is :waiting))
+
+  edit plan = @plan else return
+  if plan.give_hint(answer(@pattern), @game) { @hinted.add(@pattern) }
 }
 
 pub fn App.act(edit self, action: Action) {
@@ -150,7 +171,7 @@ pub fn App.tick(edit self) {
 
 fn App.record_win(edit self) {
   if @game.phase is not :won { return }
-  is_perfect = @game.yarn.bites() <= @pattern.par
+  is_perfect = @game.yarn.bites() <= @pattern.par and not @hinted.has(@pattern)
   edit star = @stars.get_or_insert(@pattern, :hollow)
   if is_perfect { star = :solid }
 }

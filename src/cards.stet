@@ -89,7 +89,7 @@ pub fn draw_win(edit frame: Frame, app: App, are_wings_up: Bool) {
   }
 
   is_all_won = app.stars.size == Pattern.all.size
-  lines = moth(are_wings_up).map(row => line(" ".repeat(9) + row, dye(:cream).on(shadow))) + [
+  var lines = moth(are_wings_up).map(row => line(" ".repeat(9) + row, dye(:cream).on(shadow))) + [
     line(""),
     line(
       if is_all_won {
@@ -100,6 +100,10 @@ pub fn draw_win(edit frame: Frame, app: App, are_wings_up: Bool) {
       golden,
     ),
     line("It took {bites.with_noun("bite", "bites")}, {verdict}."),
+  ]
+
+  if app.hinted.has(app.pattern) { lines.push(line("You had a hint, so this win earns ☆.")) }
+  lines += [
     line("Sweaters  ", quiet)
       + Pattern.all.map(pattern => Run { text: "{badge(app, pattern)} ", style: golden }),
     line("Enter for the next sweater"),

@@ -3,9 +3,13 @@ import ./chalk { Chalk }
 import ./cloth { Cloth, Spot }
 import ./game { Game }
 
-pub type Notice = no_bite_left
+pub type Notice = no_bite_left | hint(number: Size) | too_late_for_hint
 
-pub type Plan { pub readonly cursor: Spot, pub readonly notice: Notice? = none }
+pub type Plan {
+  pub readonly cursor: Spot,
+  pub readonly notice: Notice? = none,
+  next_hint: Size = 0,
+}
 
 pub fn Plan.new(game: Game) -> Plan {
   top_row = game.old_sweater().height() - 1
@@ -23,10 +27,25 @@ pub fn Plan.move_cursor(edit self, columns: Int, rows: Int, sweater: Cloth) {
 pub fn Plan.toggle_mark(edit self, edit chalk: Chalk, game: Game) {
   index = game.old_sweater().index_at(@cursor) else panic("the cursor is off the chart")
   match chalk.toggle(index, game) {
-    :done => @notice = none
+    :done => if @notice is not some(:hint(_)) { @notice = none }
     :ignored => {}
     :refused => @notice = :no_bite_left
   }
+}
+
+pub fn Plan.clear_notice(edit self) { @notice = none }
+
+// Moves the cursor to the answer's next stitch, and returns false if it's too late for that.
+pub fn Plan.give_hint(edit self, answer: [Size], game: Game) -> Bool {
+  if game.phase is not :waiting {
+    @notice = :too_late_for_hint
+    return false
+  }
+
+  @cursor = game.old_sweater().spot_of(answer[@next_hint])
+  @notice = :hint(@next_hint + 1)
+  @next_hint = (@next_hint + 1) % answer.size
+  true
 }
 
 // Forgets all but where the cursor is.

@@ -4,7 +4,7 @@ import ./app { App }
 import ./forecast { Forecast }
 import ./game { Game, Phase }
 import ./palette { amber, grub_green, muted, night, white }
-import ./pattern { Pattern }
+import ./pattern { Pattern, answer }
 import ./plan { Plan }
 import ./reach { Reach }
 
@@ -30,7 +30,7 @@ pub fn draw_header(edit frame: Frame, app: App, reach: Reach) {
 
 pub fn draw_footer(edit frame: Frame, app: App, forecast: Forecast, reach: Reach) {
   line = if app.plan is some(plan) {
-    plan_advice(plan, forecast)
+    plan_advice(plan, app.pattern, forecast)
   } else {
     advice(app.game, forecast, reach)
   }
@@ -60,7 +60,7 @@ fn keys_in_play(phase: Phase) -> Str {
 
 fn keys_in_plan(phase: Phase) -> Str {
   if phase is :waiting {
-    "←→↑↓ move  Space chalk  Backspace wipe  n/b sweater  c close"
+    "←→↑↓ move  Space chalk  Backspace wipe  h hint: ☆ at best  n/b sweater  c close"
   } else {
     "←→↑↓ move  Space chalk  Backspace wipe  r retry  c close"
   }
@@ -97,9 +97,12 @@ table flight_advice(is_climbable: Bool, is_full: Bool, can_ride: Bool) -> Text? 
   false | false | false => none
 }
 
-fn plan_advice(plan: Plan, forecast: Forecast) -> Text {
+fn plan_advice(plan: Plan, pattern: Pattern, forecast: Forecast) -> Text {
   match plan.notice {
     some(:no_bite_left) => "You'd have no bite left for that stitch, so it can't be chalked."
+    some(:hint(number)) =>
+      "Hint {number} of {answer(pattern).size}   {bite_advice(forecast) else ""}"
+    some(:too_late_for_hint) => "Hints come before the first move, so press r first."
     none => bite_advice(forecast) else "Time has stopped. Chalk the stitches that you mean to eat."
   }
 }

@@ -92,6 +92,7 @@ fn handle_plan_keys(edit app: App) {
 
   // Some terminals send Ctrl-H for Backspace.
   if is_pressed(:backspace) or ui.is_pressed(:char('h'), mods: :ctrl) { app.wipe_chalk() }
+  if is_pressed(:char('h')) { app.ask_for_hint() }
   if is_pressed(:escape) { app.toggle_plan() }
 }
 

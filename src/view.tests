@@ -382,6 +382,14 @@ fn offered_keys(take player: Player) -> Text {
   player.screen().lines()[23].trim().split_text("  ").map(entry => entry.cut(' ').0).join(" ")
 }
 
+test "in the plan, the bottom line offers a hint only before the first move, and says its cost" {
+  var player = Player.new().after("c")
+  expect offered_keys(player) == "←→↑↓ Space Backspace h n/b c"
+  expect player.screen().lines()[23].ends_with("h hint: ☆ at best  n/b sweater  c close")
+  expect offered_keys(player.after("csc")) == "←→↑↓ Space Backspace r c"
+  expect offered_keys(player.after("p")) == "Enter n/b q"
+}
+
 test "the bottom line names only the keys that are of use, in each phase and in its pause" {
   offers = players_in_every_phase()
     .map(player => { (offered_keys(player), offered_keys(player.after("p"))) })
