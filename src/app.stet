@@ -42,6 +42,17 @@ pub type App {
     if old @plan is not none or @plan is not none { @game == old @game or @game.phase is :waiting }
   }
 
+  // A sweater's chalk changes only in its own plan, so it outlasts any attempt.
+  claim every method {
+    every pattern: Pattern {
+      identical(@chalks.get(pattern), (old @chalks).get(pattern))
+        or (@plan is not none
+          and pattern == @pattern
+          and @pattern == old @pattern
+          and @game == old @game)
+    }
+  }
+
   // A hint is never forgotten, and only the sweater that it was given on pays for it.
   claim every method {
     every pattern: Pattern {
@@ -113,6 +124,13 @@ pub fn App.move_cursor(edit self, columns: Int, rows: Int) {
 pub fn App.chalk(self) -> Chalk { @chalks.get(@pattern) else Chalk.new() }
 
 pub fn App.forecast(self) -> Forecast {
+  // Chalk shows in the preview only while the plan is open.
+  claim if @plan is none {
+    result.sweater == @game.new_sweater() and result.marked == @game.marked_stitch()
+  } else {
+    result.sweater == @chalk().planned_yarn(@game).new_sweater(@game.rules.new_width)
+  }
+
   plan = @plan else return Forecast.of(@game)
   Forecast.of_plan(@game, @chalk(), plan.cursor)
 }
@@ -191,6 +209,8 @@ pub fn App.go_on(edit self) {
 }
 
 pub fn App.restart(edit self) {
+  claim identical(@chalks, old @chalks) and (@plan is none) == (old @plan is none)
+
   @game = @pattern.new_game()
   @camera = Camera.new()
   if edit @plan is some(plan) { plan.start_over() }
@@ -205,6 +225,8 @@ pub fn App.change_sweater(edit self, offset: Int) {
   } else {
     identical(self, old self)
   }
+
+  claim identical(@chalks, old @chalks) and (@plan is none) == (old @plan is none)
 
   if @is_mid_attempt() { return }
   @pattern = Pattern.all[(Int(@pattern) + offset).floor_mod(Pattern.all.size)]

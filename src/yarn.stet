@@ -110,6 +110,12 @@ pub fn Yarn.bite(edit self, index: Size) {
 
 // Returns the yarn as it would be if those of these stitches that are still there were eaten.
 pub fn Yarn.without(self, meal: Set<Size>) -> Yarn {
+  claim result.pulled == @pulled and result.stitches.size == @stitches.size
+  claim every i in 0..@stitches.size {
+    result.stitches[i]
+      == if meal.has(i) and i >= @pulled { @stitches[i].eaten() } else { @stitches[i] }
+  }
+
   stitches = List.filled_by(@stitches.size, i => {
     Stitch { ..@stitches[i], is_eaten: @stitches[i].is_eaten or (meal.has(i) and @has(i)) }
   })
