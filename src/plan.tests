@@ -400,3 +400,13 @@ test "each sweater's hints can be eaten in their order, to win the very sweater 
 
   expect player.app.game.phase is :won and player.app.game.new_sweater() == planned
 }
+
+test "a chalked stitch shows its texture even with the grub and the cursor on it" {
+  var player = Player.new().after("sc ")
+  expect player.cells(3, 5, 8) == "┏X▓" and player.cells(4, 5, 8) == ":))"
+  player.press("cds")
+  player.wait(tick_time)
+  player.press("c ")
+  expect player.cursor() == at(8, 2)
+  expect player.cells(5, 8, 11) == "((:" and player.cells(6, 8, 11) == "┗X "
+}

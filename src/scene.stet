@@ -55,7 +55,7 @@ fn draw_flight(edit frame: Frame, app: App, support: ColorSupport) {
   draw_strand(edit frame, game)
   draw_loose_end(edit frame, game)
   draw_chalk(edit frame, app.chalk(), game)
-  if app.plan is some(plan) { draw_cursor(edit frame, plan.cursor) }
+  if app.plan is some(plan) { draw_cursor(edit frame, plan.cursor, app.chalk(), game) }
   if not game.grub.has_fallen_off() { draw_grub(edit frame, old_placement, game.grub) }
 }
 
@@ -73,9 +73,15 @@ fn draw_chalk(edit frame: Frame, chalk: Chalk, game: Game) {
 }
 
 // The cursor takes only a stitch's corners, so that its texture still shows.
-fn draw_cursor(edit frame: Frame, spot: Spot) {
+fn draw_cursor(edit frame: Frame, spot: Spot, chalk: Chalk, game: Game) {
+  // With the grub and a mark there too, the corner at the right is all that's left of the stitch.
+  is_crowded = spot == game.grub.spot
+    and game.old_sweater().index_at(spot) is some(index)
+    and game.yarn.has(index)
+    and chalk.marks.has(index)
   (column, top) = old_placement.corner(spot)
   for (across, below, corner) in [(0, 0, "┏"), (2, 0, "┓"), (0, 1, "┗"), (2, 1, "┛")] {
+    if is_crowded and across > 0 { continue }
     frame.put(column + across, top + below, corner, white.on(cursor_blue, bold: true))
   }
 }
