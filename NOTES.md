@@ -51,4 +51,5 @@ The ticket for the plan left these open:
 - In the plan, `><` is the stitch under the cursor, if I could chalk it.
 - Each sweater keeps its own chalk until I quit. Chalk never holds me, or limits what I may eat.
 - Chalk and the cursor look like nothing else on any terminal, and a chalked stitch still shows whether it's wool.
+- Ctrl-H acts as Backspace, since some terminals send that for it.
 - Hints are given only before the first move. They go round one fixed par answer, and chalk nothing.

@@ -31,6 +31,9 @@ fn main() {
   for (keys, expected) in [
     ("", "MOTH IN THE HAND-ME-DOWN"),
     ("\r", "Stuck at row 5 of 17"),
+    ("ch ", "Plan: the way up is open"),
+    ("\x7f", "Plan: stuck at row 5 of 17"),
+    ("c", "Stuck at row 5 of 17"),
     ("s", "><"),
     (" ", "●●○"),
     ("q", "Enter to play"),
