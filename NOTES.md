@@ -1,15 +1,15 @@
 # Notes
 
 ## Open questions
+The ticket for u left these open:
+- **Can u take back a bite once the unraveling has passed its hole?** No. The stitch has no hole to return to, and putting it into the baby's sweater would change what's already knitted, against rule 5. u then changes nothing, and the advice says that it's too late.
+- **Does u then skip to an earlier bite?** No. Bites come back only latest first, so the ones before it stay too.
+- **Is a full grub offered u when it's too late?** No. The advice then offers only r.
+
 SPEC.md is a short brief, so these were decided here:
 - **May the grub eat without limit?** No. It could then eat its way to solid wool, so each sweater allows a few bites.
 - **Are the sleeves knitted?** No. Each sweater has one width, so its stitches make a rectangle, and the sleeves are only a shadow behind it.
 - **Can it nibble the baby's sweater?** No. It has to climb what it has made.
-
-The ticket for the plan left these open:
-- **Do r, n and b move the plan's cursor?** No. It goes to the grub only when the plan opens.
-- **When do the hints start from the first again?** Whenever the plan opens, and after r or a change of sweater.
-- **Does "Without the >< stitch" replace all the advice?** No. In the flight it replaces only the line that explained `><`, so the advice for an open way and for the loose end comes first. The plan shows it whenever there's a `><`.
 
 ## Rules that must always hold
 1. The baby's sweater has exactly the old stitches, in the order that they unravel, without the ones I ate.
@@ -21,12 +21,16 @@ The ticket for the plan left these open:
 7. Every sweater can be won at par at a steady 0.4 s a press, and at 0.25 s, and none without a bite.
 8. I can get to all the bright wool and none of the dull wool, however slowly the grub falls.
 9. While I can see the sweaters, one stray n, b or q never costs me an attempt or my stars.
-10. If I eat just the stitches that the plan counted, in any order, I get the very sweater that it showed.
+10. If I eat just the stitches that the plan counted, in any order, and keep the bites that I'd already taken, I get the very sweater that it showed.
 11. Planning never moves the grub, spends a bite, or hurries or holds up the unraveling once I'm back.
 12. Each sweater's hints can be eaten in their order, and the sweater won, at 0.25 s and 0.4 s a press.
+13. A bite that's been taken back leaves no trace in either sweater, my bites or my star.
+14. u never takes the grub to another spot, or hurries or holds up the unraveling.
 
 ## Other rules
 - A sweater allows two bites more than its par. Nibbling at a hole or at thin air costs nothing.
+- u works only during the flight, outside the plan and with no card showing, and isn't a move. It takes back this attempt's bites, latest first, wherever the grub is. A grub that's hanging or falling just above the hole lands on returned wool at once.
+- When u can't take a bite back, the advice says why until my next move or the flight's end. The plan has its own advice meanwhile.
 - Nothing unravels until the grub first moves or nibbles, and later sweaters unravel faster, or as fast.
 - The grub loses if the stitch that it's standing on is pulled, or if it falls past a hem. In the air it can't be caught.
 - If it's standing on the last stitch when that's pulled, it rides without being asked.
@@ -45,11 +49,12 @@ The ticket for the plan left these open:
 - A win at par earns ★, unless I've had a hint on that sweater, and any other win ☆. A ★ is never taken away. The bottom line warns of what a hint costs, and the win's card says so. Nothing is saved when the program ends.
 - Time stops while the terminal is too small.
 - The plan opens only before the first move or during the flight, when no card is showing. Opening and closing it aren't moves. The rules card goes over it, and r, n and b leave it open.
-- The cursor starts at the grub's spot, or on the top row if the grub is above that. It crosses gaps, and stays within the chart.
+- The cursor starts at the grub's spot, or on the top row if the grub is above that. It crosses gaps, and stays within the chart. r, n and b don't move it.
 - Space in the plan ignores a gap, and refuses, saying why, a mark that I'd have no bite left for. It can always rub out a mark that shows.
-- Chalk on a stitch that's been eaten or pulled doesn't show or count until the next attempt, though Backspace rubs it out too. If the marks that count outnumber my bites left, the preview ignores them all.
+- Chalk on a stitch that's been eaten or pulled doesn't show or count until the next attempt, or until that bite is taken back, though Backspace rubs it out too. If the marks that count outnumber my bites left, the preview ignores them all, and the advice says to rub some out, unless it's answering Space or h.
 - In the plan, `><` is the stitch under the cursor, if I could chalk it.
+- The plan's advice says what the `><` stitch would do whenever there is one. In the flight, the advice for an open way and for the loose end comes first, and with no `><` it says to cover a stitch.
 - Each sweater keeps its own chalk until I quit. Chalk never holds me, or limits what I may eat.
 - Chalk and the cursor look like nothing else on any terminal, and a chalked stitch still shows whether it's wool.
 - Ctrl-H acts as Backspace, since some terminals send that for it.
-- Hints are given only before the first move. They go round one fixed par answer, and chalk nothing.
+- Hints are given only before the first move. They go round one fixed par answer, and chalk nothing. They start from the first again whenever the plan opens, and after r or a change of sweater.
