@@ -304,6 +304,8 @@ test "the preview ignores the marks once they outnumber the bites left" {
   real = player.preview()
   player.press("c")
   expect player.heading() == "Plan: too many bites" and player.preview() == real
+  expect player.advice() == "Rub out some chalk: you have more marks than bites."
+  expect player.after("s ").advice().contains("no bite left")
   expect not player.after("s").screen().contains("><")
   expect player.after("a ").heading() == "Plan: stuck at row 5 of 17"
   player.press("\x7f")

@@ -312,6 +312,7 @@ fn PlanByHand.check(self, frame: Frame, app: App) {
 
   if not @could_chalk(app) {
     expect not lines[22].contains("><")
+    expect not lines[22].contains(if is_too_many { "Chalk the stitches" } else { "Rub out" })
     return check_preview(screen, app, none, planned)
   }
 

@@ -16,7 +16,7 @@ pub fn draw_header(edit frame: Frame, app: App, reach: Reach) {
   belly = "●".repeat(app.game.rules.appetite - bites) + "○".repeat(bites)
   frame.put(44, 0, belly, grub_green.on(night))
   (open_style, shut_style) = (grub_green.on(night, bold: true), amber.on(night))
-  if app.plan is not none and app.chalk().spare_bites(app.game) < 0 {
+  if app.plan is not none and has_too_many_marks(app) {
     frame.put(52, 0, "Plan: too many bites", shut_style)
   } else if app.plan is not none {
     style = if reach.is_climbable() { open_style } else { shut_style }
@@ -28,9 +28,11 @@ pub fn draw_header(edit frame: Frame, app: App, reach: Reach) {
   }
 }
 
+fn has_too_many_marks(app: App) -> Bool { app.chalk().spare_bites(app.game) < 0 }
+
 pub fn draw_footer(edit frame: Frame, app: App, forecast: Forecast, reach: Reach) {
   line = if app.plan is some(plan) {
-    plan_advice(plan, app.pattern, forecast)
+    plan_advice(plan, app, forecast)
   } else {
     advice(app.game, forecast, reach)
   }
@@ -80,7 +82,7 @@ fn advice(game: Game, forecast: Forecast, reach: Reach) -> Text {
     :waiting => "Study the baby's sweater. The unraveling starts when you move. Press c to plan."
     :fleeing(_) => flight_advice(reach.is_climbable(), game.is_full(), game.can_ride())
       else bite_advice(forecast)
-      else "A nibble takes out the >< stitch, and all the later wool follows its arrow."
+      else "Cover a stitch to see what eating it would do."
     :holding_on | :swinging(_) => "Hold on!"
     :climbing if reach.is_climbable() => "Now climb what you made, right to the top row."
     :climbing => "This sweater has no way up. Press r to try again."
@@ -97,12 +99,13 @@ table flight_advice(is_climbable: Bool, is_full: Bool, can_ride: Bool) -> Text? 
   false | false | false => none
 }
 
-fn plan_advice(plan: Plan, pattern: Pattern, forecast: Forecast) -> Text {
+fn plan_advice(plan: Plan, app: App, forecast: Forecast) -> Text {
   match plan.notice {
     some(:no_bite_left) => "You'd have no bite left for that stitch, so it can't be chalked."
     some(:hint(number)) =>
-      "Hint {number} of {answer(pattern).size}   {bite_advice(forecast) else ""}"
+      "Hint {number} of {answer(app.pattern).size}   {bite_advice(forecast) else ""}"
     some(:too_late_for_hint) => "Hints come before the first move, so press r first."
+    none if has_too_many_marks(app) => "Rub out some chalk: you have more marks than bites."
     none => bite_advice(forecast) else "Time has stopped. Chalk the stitches that you mean to eat."
   }
 }

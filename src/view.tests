@@ -129,7 +129,7 @@ test "the ride shows the rest unravel and the swing, and ends within 4 s on the 
 test "the advice follows the way up, from the collar to the climb" {
   var player = Player.new()
   player.press("d")
-  expect player.screen().contains("A nibble takes out the >< stitch")
+  expect player.advice() == "Cover a stitch to see what eating it would do."
   player.press("as")
   expect player.advice() == "Without the >< stitch: the way up is open"
   for (until_ride, advice) in [(false, "That can be climbed!"), (true, "Press Enter to ride")] {
