@@ -41,9 +41,11 @@ spec fn may_follow(before: Phase, after: Phase) -> Bool {
   }
 }
 
+// `meal` has the eaten stitches, counted along the yarn, in the order that they were eaten.
 pub type Game {
   pub readonly rules: Rules,
   pub readonly yarn: Yarn,
+  pub readonly meal: List<Size> = [],
   pub readonly grub: Grub,
   pub readonly phase: Phase = :waiting,
 }
@@ -195,11 +197,25 @@ pub fn Game.act(edit self, action: Action) {
     :ride => if @can_ride() { @phase = :holding_on }
     :nibble => if @mouthful() is some(index) {
       @yarn.bite(index)
+      @meal.push(index)
       @grub.settle(@yarn.old_sweater(@rules.old_width))
     }
   }
 
   if @phase is :climbing and is_on_collar(@grub, sweater) { @phase = :won }
+}
+
+// Once the unraveling has passed a hole, its stitch could only go back among the knitted ones.
+pub fn Game.can_take_back(self) -> Bool {
+  @phase is :fleeing(_) and @meal.last() is some(index) and index >= @yarn.pulled
+}
+
+// Takes back the latest bite, if it can. This isn't an action, since it never starts the game.
+pub fn Game.take_back(edit self) {
+  if @can_take_back() and @meal.pop() is some(index) {
+    @yarn.mend(index)
+    @grub.settle(@yarn.old_sweater(@rules.old_width))
+  }
 }
 
 pub fn Game.tick(edit self) {

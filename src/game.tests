@@ -7,8 +7,8 @@ fn game_of(chart: [Str], new_width: Width = 2) -> Game {
   Game.new(unravel_chart(chart), rules)
 }
 
-// In `moves`, ^ jumps, v drops, < and > step, x nibbles, ! rides, a dot is a tick and _ is ten
-// ticks.
+// In `moves`, ^ jumps, v drops, < and > step, x nibbles, u takes a bite back, ! rides, a dot is a
+// tick and _ is ten ticks.
 fn Game.after(self, moves: Str) -> Game {
   var game = self
   for move in moves.chars {
@@ -18,6 +18,7 @@ fn Game.after(self, moves: Str) -> Game {
       '<' => game.act(:step(:left))
       '>' => game.act(:step(:right))
       'x' => game.act(:nibble)
+      'u' => game.take_back()
       '!' => game.act(:ride)
       '_' => for _ in 0..10 { game.tick() }
       else => game.tick()
@@ -67,6 +68,50 @@ test "thin air, a hole and a pulled stitch cost no bite" {
 
 test "a full grub eats no more" {
   expect chart_of(game_of(sample).after("v_x>x>x").old_sweater()) == ["CCC ", "  pm", "GGGG"]
+}
+
+test "bites are taken back latest first, and leave the game as if they'd never been taken" {
+  game = game_of(sample).after("v_")
+  expect game.after(">x<x>>u") == game.after(">x<>>")
+  expect game.after("x>x.u.u.") == game.after(">...")
+  expect game.after("x>xu>x") == game.after("x>>x")
+}
+
+test "a nibble that ate nothing isn't a bite to take back" {
+  game = game_of(sample).after("v_")
+  expect game.after("xxu") == game and game.after("x>x>xu") == game.after("x>>")
+}
+
+test "with no bite to take back nothing changes, and nothing starts to unravel" {
+  game = game_of(sample).after(each("", "v_", "v_xu"))
+  expect game.after("u") == game
+}
+
+test "a bite can be taken back until the unraveling passes its hole, and never after that" {
+  game = game_of(sample).after("v_x___.........")
+  expect game.yarn.pulled == 4 and game.after("u") == game_of(sample).after("v____.........")
+  late = game.after(each(".", "._", ".__"))
+  expect late.phase is :fleeing(_) and late.after("u") == late
+}
+
+test "a bite that can't be taken back keeps the ones before it too" {
+  game = game_of(sample).after("v_>>x<<x____")
+  expect game.meal == [6, 4] and game.yarn.pulled == 5 and game.after("uu") == game
+}
+
+test "a grub above the hole lands on the returned stitch if it's wool, unless it's on its way up" {
+  (walk, is_wool) = each(("", true), (">", false))
+  rising = game_of(["CCCC", "CnCC", "GGGG"]).after("vv{walk}x^.")
+  expect rising.grub.underfoot().row == 1 and rising.after("u").grub == rising.grub
+  falling = rising.after("v")
+  mended = falling.after("u")
+  expect mended.yarn.bites() == 0 and mended.grub.spot == falling.grub.spot
+  expect not falling.grub.is_standing() and mended.grub.is_standing() == is_wool
+}
+
+test "no bite is taken back once the ride has begun, or the game is lost" {
+  game = game_of(sample).after(each("v_x!", "v_x!_", "v_x!______", "v_x^______"))
+  expect game.phase is not :fleeing(_) and game.yarn.bites() == 1 and game.after("u") == game
 }
 
 test "nothing changes once the game is lost" {

@@ -108,6 +108,13 @@ pub fn Yarn.bite(edit self, index: Size) {
   prove uneaten(@stitches) == uneaten(whole)[..place] + uneaten(whole)[place + 1..]
 }
 
+// Puts an eaten stitch back in its hole, which the unraveling mustn't have passed.
+pub fn Yarn.mend(edit self, index: Size) {
+  require @pulled <= index < @stitches.size and @stitches[index].is_eaten
+
+  @stitches[index].is_eaten = false
+}
+
 // Returns the yarn as it would be if those of these stitches that are still there were eaten.
 pub fn Yarn.without(self, meal: Set<Size>) -> Yarn {
   claim result.pulled == @pulled and result.stitches.size == @stitches.size
