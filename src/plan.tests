@@ -2,42 +2,11 @@
 import colors { ColorSupport }
 import ./game { tick_time }
 import ./pattern { Pattern, answer }
-import ./player { Player, players_in_every_phase }
-import ./screen { Area, Screen }
+import ./player { Player, at, old_area, players_in_every_phase }
+import ./screen { Area }
 import ./bot
 
-fn at(row: Int, column: Int) -> Spot { Spot { column: column - 1, row: row - 1 } }
-
 fn Player.cursor(self) -> Spot? { @app.plan?.cursor }
-
-// Moves the cursor to a spot, and presses Space.
-fn Player.chalk(edit self, row: Int, column: Int) {
-  @press("a".repeat(14) + "w".repeat(8) + "d".repeat(column - 1) + "s".repeat(9 - row) + " ")
-}
-
-const old_area = Area { left: 5, bottom: 20, width: 15, height: 9, columns: 3, rows: 2 }
-
-fn all_spots() -> List<Spot> { List.filled_by(135, i => at(9 - i / 15, 1 + i % 15)) }
-
-// Returns where chalk shows on the screen, from the top left.
-fn Player.marks(edit self) -> List<Spot> {
-  screen = Screen.of(@frame())
-  all_spots().filter(spot => screen.marks(old_area, spot).contains("X"))
-}
-
-// Returns what the heading says after the bites.
-fn Player.heading(edit self) -> Text {
-  var heading = ""
-  for char in @screen().lines()[0].char_list()[51..] { heading.push_char(char) }
-  heading.trim()
-}
-
-// Returns how each of the preview's stitches looks.
-fn Player.preview(edit self) -> List<Text> {
-  (screen, width) = (Screen.of(@frame()), @app.pattern.new_width)
-  area = Area { left: 68 - width, bottom: 20, width, height: 20, columns: 2, rows: 1 }
-  List.filled_by(20 * width, i => screen.look(area, Spot { column: i % width, row: i / width }))
-}
 
 test "c opens the plan only before the first move or in the flight, and not under a card" {
   for player in players_in_every_phase() {

@@ -4,9 +4,10 @@ import extra/term_ui as ui
 import extra/tui { Frame }
 import ./app { App }
 import ./bot
+import ./cloth { Spot }
 import ./game { Game, tick_time }
 import ./pattern { answer }
-import ./screen { Screen }
+import ./screen { Area, Screen }
 import ./view { show }
 
 pub data Player { app: App, session: ui.Session, support: ColorSupport = :true_color }
@@ -67,6 +68,38 @@ pub fn Player.cells(edit self, row: Size, from: Size, to: Size) -> Text {
   var cells = ""
   for char in @screen().lines()[row].char_list()[from..to] { cells.push_char(char) }
   cells
+}
+
+// Rows and columns count from 1 here, as they do for a player.
+pub fn at(row: Int, column: Int) -> Spot { Spot { column: column - 1, row: row - 1 } }
+
+// Moves the cursor to a spot, and presses Space.
+pub fn Player.chalk(edit self, row: Int, column: Int) {
+  @press("a".repeat(14) + "w".repeat(8) + "d".repeat(column - 1) + "s".repeat(9 - row) + " ")
+}
+
+pub const old_area = Area { left: 5, bottom: 20, width: 15, height: 9, columns: 3, rows: 2 }
+
+fn all_spots() -> List<Spot> { List.filled_by(135, i => at(9 - i / 15, 1 + i % 15)) }
+
+// Returns where chalk shows on the screen, from the top left.
+pub fn Player.marks(edit self) -> List<Spot> {
+  screen = Screen.of(@frame())
+  all_spots().filter(spot => screen.marks(old_area, spot).contains("X"))
+}
+
+// Returns what the heading says after the bites.
+pub fn Player.heading(edit self) -> Text {
+  var heading = ""
+  for char in @screen().lines()[0].char_list()[51..] { heading.push_char(char) }
+  heading.trim()
+}
+
+// Returns how each of the preview's stitches looks.
+pub fn Player.preview(edit self) -> List<Text> {
+  (screen, width) = (Screen.of(@frame()), @app.pattern.new_width)
+  area = Area { left: 68 - width, bottom: 20, width, height: 20, columns: 2, rows: 1 }
+  List.filled_by(20 * width, i => screen.look(area, Spot { column: i % width, row: i / width }))
 }
 
 // Presses the keys of a win that eats these stitches, and stops early if `until` is true.
