@@ -174,6 +174,11 @@ pub fn App.act(edit self, action: Action) {
   @record_win()
 }
 
+pub fn App.take_back(edit self) {
+  if @is_stopped() or @game.phase is not :fleeing(_) { return }
+  @game.take_back()
+}
+
 pub fn App.tick(edit self) {
   claim if old @is_paused or old @plan is not none {
     identical(self, old self)

@@ -61,6 +61,7 @@ fn handle_keys(edit app: App) {
     if is_pressed(key) { app.act(action) }
   }
 
+  if is_pressed(:char('u')) { app.take_back() }
   if is_pressed(:char('c')) { app.toggle_plan() }
   if is_pressed(:enter) { app.go_on() }
   if is_pressed(:char('r')) { app.restart() }

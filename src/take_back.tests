@@ -1,0 +1,136 @@
+// Takes bites back through the real view. Rows and columns count from 1, as they do for a player.
+import ./player { Player, at, old_area, players_in_every_phase }
+import ./screen { Screen }
+
+const pace = 200ms
+
+// Returns the letter of the yarn that the old sweater shows there, or a space for a hole.
+fn Player.stitch(edit self, row: Int, column: Int) -> Char {
+  Char(Screen.of(@frame()).chart(old_area)[9 - row][column - 1])
+}
+
+fn Player.bites_left(edit self) -> Size { @screen().lines()[0].count("●") }
+
+test "u and U put the stitch back, and the whole screen is at once as it was before the bite" {
+  var player = Player.new()
+  player.tap("s", pace)
+  expect player.after(" u").frame().runs() == player.frame().runs()
+  for key in ["u", "U"] {
+    player.tap(" ", pace)
+    expect player.stitch(9, 1) == ' ' and player.heading() == "The way up is open"
+    var at_once = player.after(key)
+    expect at_once.stitch(9, 1) == 'C' and at_once.bites_left() == 3
+    expect at_once.heading() == "Stuck at row 5 of 17"
+    expect at_once.advice() == "Without the >< stitch: the way up is open"
+    preview = at_once.screen().lines()[1..21].join("")
+    expect preview.count("><") == 1
+    expect preview.char_list().count(mark => mark is '←' | '→' | '↓') == 11
+    player.tap(key, pace)
+  }
+}
+
+test "each further u takes back the bite before, and the grub stays where it is" {
+  var player = Player.new()
+  player.tap("ssdddd aa d ", pace)
+  expect player.bites_left() == 0 and player.heading() == "Stuck at row 5 of 17"
+  for (stitches, heading) in [
+    (" n ", "The way up is open"),
+    ("nn ", "The way up is open"),
+    ("nnn", "Stuck at row 5 of 17"),
+  ] {
+    player.tap("u", pace)
+    expect [3, 4, 5].map(column => player.stitch(8, column)) == stitches.char_list()
+    expect player.heading() == heading and player.app.game.grub.spot == at(8, 4)
+  }
+}
+
+test "a grub that hangs above the hole stands on the returned wool at once" {
+  var player = Player.new()
+  player.tap("dds ", pace)
+  player.wait(1s)
+  expect player.app.game.grub.is_standing() and player.app.game.grub.spot == at(8, 3)
+  player.tap("w", 400ms)
+  expect not player.app.game.grub.is_standing() and player.app.game.grub.spot == at(10, 3)
+  player.press("u")
+  grub = player.app.game.grub
+  expect grub.is_standing() and grub.spot == at(10, 3) and player.stitch(9, 3) == 'C'
+  player.wait(2s)
+  expect player.app.game.grub == grub and player.app.game.phase is :fleeing(_)
+}
+
+test "chalk on a returned stitch shows and counts again" {
+  var player = Player.new().after("nc")
+  player.chalk(9, 1)
+  player.chalk(4, 13)
+  player.tap("cs ", pace)
+  expect player.marks() == [at(4, 13)] and player.heading() == "Stuck at row 10 of 15"
+  player.tap("u", pace)
+  expect player.marks() == [at(9, 1), at(4, 13)] and player.bites_left() == 4
+  expect player.heading() == "Stuck at row 8 of 15"
+  expect player.after("c").heading() == "Plan: the way up is open"
+}
+
+test "taking back an unplanned bite leaves enough bites for the marks again" {
+  var player = Player.new()
+  player.tap("drc", pace)
+  for column in 1..=3 { player.chalk(9, column) }
+  player.tap("cddds c", pace)
+  expect player.advice() == "Rub out some chalk: you have more marks than bites."
+  player.tap("cuc", pace)
+  expect player.heading() == "Plan: stuck at row 5 of 17"
+}
+
+test "bites that were taken back don't count against par" {
+  var player = Player.new()
+  player.tap("s u u ", pace)
+  player.play([14], until: _ => false)
+  screen = player.screen()
+  expect screen.contains("It took 1 bite, which is perfect.") and screen.contains("Sweaters  ★ ·")
+}
+
+test "u does nothing before the first move, in the plan or under the rules" {
+  var player = Player.new()
+  opening = player.screen()
+  player.tap("u", 2s)
+  expect player.screen() == opening and player.app == Player.new().app
+  player.tap("s ", pace)
+  for key in ["c", "p"] {
+    player.tap(key, pace)
+    before = player.app
+    player.tap("u", pace)
+    expect player.app == before
+    player.tap(key, pace)
+  }
+
+  expect player.bites_left() == 2 and player.after("u").bites_left() == 3
+}
+
+test "u works in the flight alone" {
+  set_time_limit(120s)
+  for player in players_in_every_phase() {
+    is_changed = player.after("u").app != player.app
+    expect is_changed == (player.app.game.phase is :fleeing(_))
+    expect player.after("pu").app == player.after("p").app
+  }
+}
+
+test "biting and taking back neither hurries nor holds up the unraveling" {
+  var player = Player.new(), idle = Player.new()
+  player.tap("s" + " u".repeat(10), pace)
+  player.wait(pace)
+  idle.tap("s", 4400ms)
+  expect player.app.game.yarn.pulled == 5 and player.bites_left() == 3
+  expect player.app.game == idle.app.game
+}
+
+test "u between two ticks doesn't shift the next one" {
+  var player = Player.new().after("s"), idle = Player.new().after("s")
+  for _ in 0..90 {
+    player.pass(10ms)
+    idle.pass(10ms)
+    player.press(" uu")
+    expect player.app.game == idle.app.game
+  }
+
+  expect player.app.game.yarn.pulled == 1
+}
