@@ -10,6 +10,9 @@ import ./plan { Plan }
 // What a win earns.
 pub type Star = hollow | solid
 
+// Why no bite was taken back. `too_late` means that the unraveling had passed its hole.
+pub type Refusal = no_bite | too_late
+
 pub type App {
   pub readonly pattern: Pattern,
   pub readonly game: Game,
@@ -18,6 +21,8 @@ pub type App {
   pub readonly is_paused: Bool = true,
   // This is none unless the plan is open, which it stays during a pause.
   pub readonly plan: Plan? = none,
+  // This is kept until the next move.
+  pub readonly refusal: Refusal? = none,
   chalks: Map<Pattern, Chalk> = Map(),
   pub readonly hinted: Set<Pattern> = Set(),
   pub readonly stars: Map<Pattern, Star> = Map(),
@@ -169,6 +174,7 @@ pub fn App.act(edit self, action: Action) {
   }
 
   if @is_stopped() { return }
+  @refusal = none
   @game.act(action)
   @camera.keep_in_sight(@game)
   @record_win()
@@ -176,7 +182,8 @@ pub fn App.act(edit self, action: Action) {
 
 pub fn App.take_back(edit self) {
   if @is_stopped() or @game.phase is not :fleeing(_) { return }
-  @game.take_back()
+  if @game.can_take_back() { return @game.take_back() }
+  @refusal = if @game.meal.is_empty() { :no_bite } else { :too_late }
 }
 
 pub fn App.tick(edit self) {
@@ -218,6 +225,7 @@ pub fn App.restart(edit self) {
 
   @game = @pattern.new_game()
   @camera = Camera.new()
+  @refusal = none
   if edit @plan is some(plan) { plan.start_over() }
 }
 
@@ -237,5 +245,6 @@ pub fn App.change_sweater(edit self, offset: Int) {
   @pattern = Pattern.all[(Int(@pattern) + offset).floor_mod(Pattern.all.size)]
   @game = @pattern.new_game()
   @camera = Camera.new()
+  @refusal = none
   if edit @plan is some(plan) { plan.start_over() }
 }

@@ -1,6 +1,6 @@
 // The lines of text above and below the sweaters.
 import extra/tui { Frame }
-import ./app { App }
+import ./app { App, Refusal }
 import ./forecast { Forecast }
 import ./game { Game, Phase }
 import ./palette { amber, grub_green, muted, night, white }
@@ -33,6 +33,8 @@ fn has_too_many_marks(app: App) -> Bool { app.chalk().spare_bites(app.game) < 0 
 pub fn draw_footer(edit frame: Frame, app: App, forecast: Forecast, reach: Reach) {
   line = if app.plan is some(plan) {
     plan_advice(plan, app, forecast)
+  } else if app.refusal is some(refusal) and app.game.phase is :fleeing(_) {
+    refusal_advice(refusal)
   } else {
     advice(app.game, forecast, reach)
   }
@@ -97,6 +99,11 @@ table flight_advice(is_climbable: Bool, is_full: Bool, can_ride: Bool) -> Text? 
   false | true  | _     => "You're full, and there's still no way up. Press r to try again."
   false | false | true  => "You could ride from here, but there's no way up yet."
   false | false | false => none
+}
+
+table refusal_advice(refusal: Refusal) -> Text {
+  :no_bite  => "No bite to take back."
+  :too_late => "It's too late to take back that bite: the unraveling has passed its hole."
 }
 
 fn plan_advice(plan: Plan, app: App, forecast: Forecast) -> Text {

@@ -3,6 +3,8 @@ import ./player { Player, at, old_area, players_in_every_phase }
 import ./screen { Screen }
 
 const pace = 200ms
+const no_bite = "No bite to take back."
+const too_late = "It's too late to take back that bite: the unraveling has passed its hole."
 
 // Returns the letter of the yarn that the old sweater shows there, or a space for a hole.
 fn Player.stitch(edit self, row: Int, column: Int) -> Char {
@@ -42,6 +44,10 @@ test "each further u takes back the bite before, and the grub stays where it is"
     expect [3, 4, 5].map(column => player.stitch(8, column)) == stitches.char_list()
     expect player.heading() == heading and player.app.game.grub.spot == at(8, 4)
   }
+
+  player.tap("u", pace)
+  expect player.advice() == no_bite and player.app.game.grub.spot == at(8, 4)
+  expect player.after("a").advice() != no_bite
 }
 
 test "a grub that hangs above the hole stands on the returned wool at once" {
@@ -133,4 +139,49 @@ test "u between two ticks doesn't shift the next one" {
   }
 
   expect player.app.game.yarn.pulled == 1
+}
+
+test "r leaves no bite to take back, and u then changes nothing but the advice" {
+  var player = Player.new()
+  player.tap("s rd", pace)
+  var refused = player.after("u")
+  expect refused.advice() == no_bite and refused.app.game == player.app.game
+  expect refused.screen().lines()[..22] == player.screen().lines()[..22]
+}
+
+test "the refusal outlasts time, a pause and the plan, but not a move or a retry" {
+  var player = Player.new().after("su")
+  player.wait(2s)
+  for keys in ["", "u", "\r", "pdp", "cd c", "nh"] { expect player.after(keys).advice() == no_bite }
+  for keys in ["a", "d", "w", "s", " ", " u", "r", "c"] {
+    expect player.after(keys).advice() != no_bite
+  }
+
+  expect player.after("r").app == Player.new().app
+}
+
+test "the refusal ends with the flight" {
+  var rider = Player.new(), loser = Player.new()
+  rider.tap("sssu", 1s)
+  expect rider.advice() == no_bite and rider.after("\r").advice() == "Hold on!"
+  loser.tap("au", 7s)
+  expect loser.app.game.phase is :lost(_) and loser.advice() == ""
+  expect loser.after("nb").app == Player.new().app
+}
+
+test "once the unraveling has passed the hole, u says so and leaves what's knitted alone" {
+  var player = Player.new()
+  player.tap("s ss", 1s)
+  while player.app.game.yarn.pulled < 14 { player.wait(pace) }
+  expect player.after("u").stitch(9, 1) == 'C'
+  pulled = each(15, 18)
+  while player.app.game.yarn.pulled < pulled { player.wait(pace) }
+  var refused = player.after("u")
+  expect refused.advice() == too_late and refused.app.game == player.app.game
+  expect refused.preview() == player.preview() and refused.bites_left() == 2
+
+  // A later bite can still be taken back.
+  expect refused.after(" ").bites_left() == 1 and refused.after(" u").bites_left() == 2
+  expect refused.after(" u").advice() == player.advice()
+  expect refused.after(" uu").advice() == too_late
 }
