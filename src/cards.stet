@@ -52,6 +52,7 @@ pub fn draw_rules(edit frame: Frame, support: ColorSupport) {
     line("4. Climb what you made."),
     line(""),
     line("A jump is two rows high. In the air, tap ← or → up to twice."),
+    line("While you flee, u takes back your latest bite."),
     line("Once you're playing, c stops time to plan your bites in chalk."),
     line("WASD work as the arrows do.", quiet),
     line(""),

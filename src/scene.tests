@@ -238,7 +238,7 @@ fn check_screen(edit player: Player) {
   check_advice(frame.text().lines()[22], player.app)
   if phase is :holding_on | :swinging(_) | :climbing | :won {
     keys = frame.text().lines()[23]
-    expect not keys.contains("nibble") and not keys.contains("ride")
+    expect ["nibble", "bite", "undo", "ride"].all(word => not keys.contains(word))
   }
 
   if phase is :swinging(_) {

@@ -54,7 +54,7 @@ pub fn draw_footer(edit frame: Frame, app: App, forecast: Forecast, reach: Reach
 fn keys_in_play(phase: Phase) -> Str {
   match phase {
     :waiting => "←→ crawl  ↑ jump  ↓ drop  Space nibble  c plan  n/b sweater  ? rules"
-    :fleeing(_) => "←→ crawl  ↑ jump  ↓ drop  Space nibble  Enter ride  c plan  r retry  p pause"
+    :fleeing(_) => "←→ go  ↑ jump  ↓ drop  Space bite  u undo  Enter ride  c plan  r retry  p pause"
     :holding_on | :swinging(_) => "r retry  p pause"
     :climbing => "←→ crawl  ↑ jump  ↓ drop  r retry  p pause"
     :won => "Enter next  n/b sweater  r retry  ? rules"
@@ -82,6 +82,8 @@ fn keys_in_pause(phase: Phase) -> Str {
 fn advice(game: Game, forecast: Forecast, reach: Reach) -> Text {
   match game.phase {
     :waiting => "Study the baby's sweater. The unraveling starts when you move. Press c to plan."
+    :fleeing(_) if game.is_full() and not reach.is_climbable() and game.can_take_back() =>
+      "You're full, with no way up. Press u to take back a bite, or r to try again."
     :fleeing(_) => flight_advice(reach.is_climbable(), game.is_full(), game.can_ride())
       else bite_advice(forecast)
       else "Cover a stitch to see what eating it would do."

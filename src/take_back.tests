@@ -35,6 +35,8 @@ test "each further u takes back the bite before, and the grub stays where it is"
   var player = Player.new()
   player.tap("ssdddd aa d ", pace)
   expect player.bites_left() == 0 and player.heading() == "Stuck at row 5 of 17"
+  expect player.advice()
+    == "You're full, with no way up. Press u to take back a bite, or r to try again."
   for (stitches, heading) in [
     (" n ", "The way up is open"),
     ("nn ", "The way up is open"),
@@ -184,4 +186,23 @@ test "once the unraveling has passed the hole, u says so and leaves what's knitt
   expect refused.after(" ").bites_left() == 1 and refused.after(" u").bites_left() == 2
   expect refused.after(" u").advice() == player.advice()
   expect refused.after(" uu").advice() == too_late
+}
+
+test "the rules card and the flight's bottom line offer u, and the whole line fits" {
+  var player = Player.new().after("s")
+  expect player.screen().lines()[23]
+    == " ←→ go  ↑ jump  ↓ drop  Space bite  u undo  Enter ride  c plan  r retry  p pause"
+  expect player.after("p").screen().contains("u takes back your latest bite")
+}
+
+test "a full grub with no way up isn't offered u once it's too late" {
+  var player = Player.new()
+  player.tap("ssdddd aa d ", pace)
+  player.tap("ss", 1s)
+  while player.app.game.yarn.pulled <= 18 {
+    expect player.advice().contains("Press u")
+    player.wait(pace)
+  }
+
+  expect player.advice() == "You're full, and there's still no way up. Press r to try again."
 }

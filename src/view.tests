@@ -396,7 +396,7 @@ test "the bottom line names only the keys that are of use, in each phase and in 
 
   expect offers == [
     ("←→ ↑ ↓ Space c n/b ?", "Enter n/b q"),
-    ("←→ ↑ ↓ Space Enter c r p", "Enter r q"),
+    ("←→ ↑ ↓ Space u Enter c r p", "Enter r q"),
     ("r p", "Enter r q"),
     ("r p", "Enter r q"),
     ("←→ ↑ ↓ r p", "Enter r q"),
