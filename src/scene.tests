@@ -216,6 +216,7 @@ fn check_heading(text: Str, app: App) {
 // While the way is shut and the grub can't ride, the advice foretells the heading after a nibble.
 fn check_advice(text: Str, app: App) {
   is_looking_for_a_bite = app.game.phase is :fleeing(_)
+    and app.refusal is none
     and edible_place(app) is not none
     and not app.game.can_ride()
     and not Reach.of(app.game.new_sweater()).is_climbable()
@@ -265,6 +266,68 @@ test "whatever is pressed, the screen has the colors that the bites leave" {
   }
 
   expect most_bites >= 2
+}
+
+// The rules for u, followed by hand. `refusal` is how the advice should begin.
+type BitesByHand { eaten: List<Int> = [], refusal: Text? = none }
+
+// `app` is as it was before the key.
+fn BitesByHand.press(edit self, key: Char, app: App) {
+  if key != 'u' {
+    @refusal = none
+    spot = app.game.grub.spot
+    if key == ' ' and edible_place(app) is not none {
+      @eaten.push(along_yarn(spot.column, spot.row))
+    }
+  } else if app.game.phase is :fleeing(_) {
+    match @eaten.last() {
+      none => @refusal = "No bite to take back."
+      some(index) if index < app.game.yarn.pulled => @refusal = "It's too late"
+      some(_) => _ = @eaten.pop()
+    }
+  }
+}
+
+test "whatever is eaten and taken back, the screen has the colors that the other bites leave" {
+  set_time_limit(120s)
+  sweater = each(0..Pattern.all.size)
+  var rng = random.new(sweater), player = Player.new(), bites = BitesByHand {}
+  var taken_back = 0, refusals = Set<Text>()
+  player.press("n".repeat(sweater))
+
+  // A dot is a wait. The first bite is the first stitch, which the unraveling soon passes.
+  drawn =
+    List.filled_by(200, _ => ["a", "a", "d", "w", "s", " ", " ", "u", "u", "."][rng.below(10)])
+  for key in ("d".repeat(14) + "s ..u" + drawn.join("")).chars {
+    before = player.app.game
+    if key == '.' {
+      player.wait(400ms)
+    } else {
+      bites.press(key, player.app)
+      player.press("{key}")
+    }
+
+    game = player.app.game
+    for index, stitch in game.yarn.stitches { expect stitch.is_eaten == bites.eaten.has(index) }
+    if key == 'u' {
+      expect game.grub.spot == before.grub.spot and game.phase == before.phase
+    }
+
+    if game.yarn.bites() < before.yarn.bites() { taken_back += 1 }
+    check_screen(edit player)
+    expect (player.app.refusal is none) == (bites.refusal is none)
+    if bites.refusal is some(refusal) and game.phase is :fleeing(_) {
+      expect player.advice().starts_with(refusal)
+      refusals.add(refusal)
+    }
+
+    if game.phase is :lost(_) or (game.yarn.pulled > 1 and rng.below(20) == 0) {
+      player.press("r")
+      bites = BitesByHand {}
+    }
+  }
+
+  expect taken_back >= 2 and refusals.size == 2
 }
 
 // The plan's rules, followed by hand. `marks` is in the order that they were chalked.
