@@ -181,6 +181,18 @@ pub fn App.act(edit self, action: Action) {
 }
 
 pub fn App.take_back(edit self) {
+  claim if old @is_paused or old @plan is not none or old @game.phase is not :fleeing(_) {
+    identical(self, old self)
+  } else if (old @game).can_take_back() {
+    identical(self, App { ..old self, game: @game })
+      and @game.yarn.bites() == (old @game).yarn.bites() - 1
+  } else {
+    identical(self, App { ..old self, refusal: @refusal })
+  }
+
+  claim @game.grub.spot == old @game.grub.spot
+  claim @game.phase == old @game.phase and @game.yarn.pulled == old @game.yarn.pulled
+
   if @is_stopped() or @game.phase is not :fleeing(_) { return }
   if @game.can_take_back() { return @game.take_back() }
   @refusal = if @game.meal.is_empty() { :no_bite } else { :too_late }

@@ -50,6 +50,20 @@ pub type Game {
   pub readonly phase: Phase = :waiting,
 }
   claim @yarn.bites() <= @rules.appetite
+
+  // The yarn shows just the bites in the meal, and keeps its colors. So one that's been taken back
+  // leaves no trace in either sweater, or in the count of bites.
+  claim @meal.size == @yarn.bites()
+  claim every index in @meal {
+    index < @yarn.stitches.size and @meal.count(other => other == index) == 1
+  }
+  claim every i in 0..@yarn.stitches.size { @yarn.stitches[i].is_eaten == @meal.has(i) }
+  claim every method {
+    @yarn.stitches.size == old @yarn.stitches.size and every i in 0..@yarn.stitches.size {
+      @yarn.stitches[i].color == (old @yarn.stitches)[i].color
+    }
+  }
+
   claim if @phase is :waiting | :fleeing(_) {
     has_right_footing(@grub, @yarn.old_sweater(@rules.old_width))
   }
@@ -160,6 +174,12 @@ pub fn Game.act(edit self, action: Action) {
     @yarn == old @yarn
   }
 
+  claim if action is :nibble and (old self).mouthful() is some(index) {
+    @meal == old @meal + [index]
+  } else {
+    @meal == old @meal
+  }
+
   // The new sweater closes up over the very stitch that was marked.
   spec before = (old self).new_sweater().stitches
   claim if action is :nibble and (old self).marked_stitch() is some(place) {
@@ -212,6 +232,19 @@ pub fn Game.can_take_back(self) -> Bool {
 
 // Takes back the latest bite, if it can. This isn't an action, since it never starts the game.
 pub fn Game.take_back(edit self) {
+  claim if old @phase is :fleeing(_)
+      and (old @meal).last() is some(index)
+      and index >= old @yarn.pulled {
+    @meal + [index] == old @meal and @yarn.has(index)
+  } else {
+    self == old self
+  }
+
+  // It never takes the grub to another spot, or holds up or hurries the next pull.
+  claim @grub.spot == old @grub.spot
+  claim @phase == old @phase and @yarn.pulled == old @yarn.pulled
+  claim @yarn.knitted() == (old @yarn).knitted()
+
   if @can_take_back() and @meal.pop() is some(index) {
     @yarn.mend(index)
     @grub.settle(@yarn.old_sweater(@rules.old_width))
@@ -238,7 +271,7 @@ pub fn Game.tick(edit self) {
   }
 
   // Time never changes what the new sweater will be.
-  claim @yarn.stitches == old @yarn.stitches
+  claim @yarn.stitches == old @yarn.stitches and @meal == old @meal
 
   // Nothing happens before the first action, and then the stitches go one by one at a steady pace.
   claim if old @phase is :waiting { self == old self }

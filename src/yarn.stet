@@ -110,9 +110,26 @@ pub fn Yarn.bite(edit self, index: Size) {
 
 // Puts an eaten stitch back in its hole, which the unraveling mustn't have passed.
 pub fn Yarn.mend(edit self, index: Size) {
-  require @pulled <= index < @stitches.size and @stitches[index].is_eaten
+  proved require @pulled <= index < @stitches.size and @stitches[index].is_eaten
+  claim @pulled == old @pulled and @bites() == (old self).bites() - 1
+  claim @stitches
+    == (old @stitches).with_item_at(index, Stitch { color: (old @stitches)[index].color })
 
+  // The new sweater opens up for that one stitch, after all that's been knitted.
+  spec place = (old self).new_index(index)
+  claim every width: Width {
+    after = @new_sweater(width).stitches
+    (old self).new_sweater(width).stitches == after[..place] + after[place + 1..]
+  }
+
+  claim @knitted() == (old self).knitted() and @knitted() <= place
+
+  spec bitten = @stitches
+  proof split_at(@stitches, index)
   @stitches[index].is_eaten = false
+  proof split_at(@stitches, index)
+  prove @stitches[..index] == bitten[..index] and @stitches[index + 1..] == bitten[index + 1..]
+  prove uneaten(bitten) == uneaten(@stitches)[..place] + uneaten(@stitches)[place + 1..]
 }
 
 // Returns the yarn as it would be if those of these stitches that are still there were eaten.
