@@ -36,6 +36,8 @@ fn main() {
     ("c", "Stuck at row 5 of 17"),
     ("s", "><"),
     (" ", "●●○"),
+    ("u", "●●●"),
+    ("U", "No bite to take back."),
     ("q", "Enter to play"),
   ] {
     terminal.add(keys.bytes)
