@@ -20,12 +20,13 @@ SPEC.md is a short brief, so these were decided here:
 6. I win only by riding the yarn across and climbing to the top.
 7. Every sweater can be won at par at a steady 0.4 s a press, and at 0.25 s, and none without a bite.
 8. I can get to all the bright wool and none of the dull wool, however slowly the grub falls.
-9. While I can see the sweaters, one stray n, b or q never costs me an attempt or my stars.
+9. While I can see the sweaters, one stray n or b never costs me an attempt or my stars. No number of q's does, however they're timed, on any screen.
 10. If I eat just the stitches that the plan counted, in any order, and keep the bites that I'd already taken, I get the very sweater that it showed.
 11. Planning never moves the grub, spends a bite, or hurries or holds up the unraveling once I'm back.
 12. Each sweater's hints can be eaten in their order, and the sweater won, at 0.25 s and 0.4 s a press.
 13. A bite that's been taken back leaves no trace in either sweater, my bites or my star.
 14. u never takes the grub to another spot, or hurries or holds up the unraveling.
+15. Being asked whether to quit, and staying, changes nothing in my game.
 
 ## Other rules
 - A sweater allows two bites more than its par. Nibbling at a hole or at thin air costs nothing.
@@ -44,10 +45,11 @@ SPEC.md is a short brief, so these were decided here:
 - Wool, wool that's out of reach and silk look different on any terminal, even with 16 colors or none. With 16 colors too, all wool is clearly paler than any silk, which is thin colored marks on black there.
 - The `><` mark has a color that neither the grub nor any stitch has.
 - Both sweaters' sleeves are plain shadow, which 16 colors show as the background.
-- The bottom line names only keys that are of use in that part of the game, or in that plan or pause.
+- The bottom line names only keys that are of use in that part of the game, or in that plan, pause or question.
 - Any sweater can be chosen with n and b, except from an attempt's first move until it's won or lost, paused or not. r always starts over, and a pause stays paused.
 - A win at par earns ★, unless I've had a hint on that sweater, and any other win ☆. A ★ is never taken away. The bottom line warns of what a hint costs, and the win's card says so. Nothing is saved when the program ends.
-- Time stops while the terminal is too small.
+- Time stops while the terminal is too small. The game runs on while a terminal is stalled.
+- The question whether to quit takes the place of any other card, or of the request for a larger terminal, and outlasts a resize. Staying brings back what was there, so a flight that wasn't paused goes on at once.
 - The plan opens only before the first move or during the flight, when no card is showing. Opening and closing it aren't moves. The rules card goes over it, and r, n and b leave it open.
 - The cursor starts at the grub's spot, or on the top row if the grub is above that. It crosses gaps, and stays within the chart. r, n and b don't move it.
 - Space in the plan ignores a gap, and refuses, saying why, a mark that I'd have no bite left for. It can always rub out a mark that shows.

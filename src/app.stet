@@ -1,5 +1,5 @@
-// The state around a game: which sweater is being played, the pause, the plan, and the best results
-// so far.
+// The state around a game: which sweater is being played, the pause, the plan, the question
+// whether to quit, and the best results so far.
 import ./camera { Camera }
 import ./chalk { Chalk }
 import ./forecast { Forecast }
@@ -21,6 +21,8 @@ pub type App {
   pub readonly is_paused: Bool = true,
   // This is none unless the plan is open, which it stays during a pause.
   pub readonly plan: Plan? = none,
+  // The question goes over the game, the plan or the pause, which all wait for its answer.
+  pub readonly is_asking_to_quit: Bool = false,
   // This is kept until the next move.
   pub readonly refusal: Refusal? = none,
   chalks: Map<Pattern, Chalk> = Map(),
@@ -106,10 +108,27 @@ pub fn App.is_mid_attempt(self) -> Bool { @game.phase is not (:waiting | :won | 
 // Returns whether time matters.
 pub fn App.is_running(self) -> Bool { not @is_stopped() and @is_mid_attempt() }
 
-fn App.is_stopped(self) -> Bool { @is_paused or @plan is not none }
+fn App.is_stopped(self) -> Bool { @is_paused or @plan is not none or @is_asking_to_quit }
+
+// Returns whether quitting would throw away a star or an attempt.
+pub fn App.has_something_to_lose(self) -> Bool { not @stars.is_empty() or @is_mid_attempt() }
+
+pub fn App.ask_to_quit(edit self) {
+  claim identical(self, App { ..old self, is_asking_to_quit: true })
+
+  @is_asking_to_quit = true
+}
+
+pub fn App.stay(edit self) {
+  claim identical(self, App { ..old self, is_asking_to_quit: false })
+
+  @is_asking_to_quit = false
+}
 
 // Returns whether the plan is open, with no card over it.
-pub fn App.is_planning(self) -> Bool { @plan is not none and not @is_paused }
+pub fn App.is_planning(self) -> Bool {
+  @plan is not none and not @is_paused and not @is_asking_to_quit
+}
 
 // Opens or closes the plan, unless a card is showing or the ride has begun.
 pub fn App.toggle_plan(edit self) {
@@ -167,7 +186,7 @@ pub fn App.ask_for_hint(edit self) {
 }
 
 pub fn App.act(edit self, action: Action) {
-  claim if old @is_paused or old @plan is not none {
+  claim if old @is_paused or old @plan is not none or old @is_asking_to_quit {
     identical(self, old self)
   } else {
     @has_scored()
@@ -181,7 +200,10 @@ pub fn App.act(edit self, action: Action) {
 }
 
 pub fn App.take_back(edit self) {
-  claim if old @is_paused or old @plan is not none or old @game.phase is not :fleeing(_) {
+  claim if old @is_paused
+      or old @plan is not none
+      or old @is_asking_to_quit
+      or old @game.phase is not :fleeing(_) {
     identical(self, old self)
   } else if (old @game).can_take_back() {
     identical(self, App { ..old self, game: @game })
@@ -199,7 +221,7 @@ pub fn App.take_back(edit self) {
 }
 
 pub fn App.tick(edit self) {
-  claim if old @is_paused or old @plan is not none {
+  claim if old @is_paused or old @plan is not none or old @is_asking_to_quit {
     identical(self, old self)
   } else {
     @has_scored()

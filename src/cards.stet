@@ -1,4 +1,4 @@
-// The boxes that are laid over the game: the rules, and how an attempt ended.
+// The boxes that are laid over the game: the rules, whether to quit, and how an attempt ended.
 import colors { ColorSupport }
 import extra/tui { Frame, Run, Style }
 import ./app { App }
@@ -60,6 +60,12 @@ pub fn draw_rules(edit frame: Frame, support: ColorSupport) {
   ]
 
   draw_card(edit frame, frame.columns / 2, 3, lines)
+}
+
+pub const quit_question = "Quit? Nothing is saved. Press y to quit, or n to stay."
+
+pub fn draw_quit_question(edit frame: Frame) {
+  draw_card(edit frame, frame.columns / 2, 9, [line(""), line(quit_question, golden), line("")])
 }
 
 // The cards for an ending are centered here, so that they leave the baby's sweater in sight.

@@ -44,7 +44,7 @@ test "all the sweaters can be played through from the keyboard" {
     time += 1s
   }
 
-  Stdin.after(time, "qq")
+  Stdin.after(time, "qqy")
   expect main() == 0
   expect Stdout.out.contains("Every sweater is handed down!")
     and Stdout.out.contains("★ ★ ★ ★ ★ ★ ★")

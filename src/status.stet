@@ -40,7 +40,9 @@ pub fn draw_footer(edit frame: Frame, app: App, forecast: Forecast, reach: Reach
   }
 
   frame.put(1, frame.rows - 2, line, white.on(night))
-  keys = if app.is_paused {
+  keys = if app.is_asking_to_quit {
+    "y quit  n stay"
+  } else if app.is_paused {
     keys_in_pause(app.game.phase)
   } else if app.is_planning() {
     keys_in_plan(app.game.phase)

@@ -4,7 +4,7 @@ import extra/term_ui as ui
 import extra/tui { Frame, Key }
 import ./app { App }
 import ./beat { is_tick_due }
-import ./cards { draw_loss, draw_rules, draw_win }
+import ./cards { draw_loss, draw_quit_question, draw_rules, draw_win, quit_question }
 import ./game { Action, tick_time }
 import ./palette { dark_frame }
 import ./reach { Reach }
@@ -32,21 +32,26 @@ const actions: List<(Key, Action)> = [
 // This runs again after every key or timer, so the state changes only inside a handler.
 pub fn show(edit app: App, support: ColorSupport) {
   ui.with_size((columns, rows) => {
-    if columns < stage_columns or rows < stage_rows {
-      // No time passes here, since the player can't see the game.
-      ui.text(
-        "Please make the terminal at least {stage_columns} by {stage_rows}, or press q to quit."
-      )
-      if is_pressed(:char('q')) { ui.quit() }
-      return
-    }
-
-    handle_keys(edit app)
+    if columns < stage_columns or rows < stage_rows { return show_too_small(edit app) }
+    if app.is_asking_to_quit { handle_answer(edit app) } else { handle_keys(edit app) }
     if app.is_mid_attempt() and is_tick_due(app.is_running()) { app.tick() }
     if app.game.phase is :won and ui.every("moth", tick_time) { app.tick() }
     are_wings_up = ui.elapsed().ms() / wingbeat.ms() % 2 == 0
     ui.canvas((edit frame) => draw(edit frame, app, are_wings_up, support))
   })
+}
+
+// No time passes here, since the player can't see the game.
+fn show_too_small(edit app: App) {
+  if app.is_asking_to_quit {
+    ui.text(quit_question)
+    handle_answer(edit app)
+  } else {
+    ui.text(
+      "Please make the terminal at least {stage_columns} by {stage_rows}, or press q to quit."
+    )
+    if is_pressed(:char('q')) { quit_or_ask(edit app) }
+  }
 }
 
 // A capital counts as its small letter, so that Caps Lock does no harm.
@@ -71,11 +76,19 @@ fn handle_keys(edit app: App) {
 
   if is_pressed(:char('n')) { app.change_sweater(1) }
   if is_pressed(:char('b')) { app.change_sweater(-1) }
-
-  // Quitting loses the stars, so it's only done from the rules card.
   if is_pressed(:char('q')) {
-    if app.is_paused { ui.quit() } else { app.pause() }
+    if app.is_paused { quit_or_ask(edit app) } else { app.pause() }
   }
+}
+
+fn quit_or_ask(edit app: App) {
+  if app.has_something_to_lose() { app.ask_to_quit() } else { ui.quit() }
+}
+
+// q is no answer, since it may still be held.
+fn handle_answer(edit app: App) {
+  if is_pressed(:char('y')) { ui.quit() }
+  if is_pressed(:char('n')) or is_pressed(:enter) or is_pressed(:escape) { app.stay() }
 }
 
 // The keys that move the grub move the cursor instead, and the one that nibbles chalks.
@@ -105,6 +118,7 @@ fn draw(edit frame: Frame, app: App, are_wings_up: Bool, support: ColorSupport) 
   draw_game(edit stage, app, forecast, reach, support)
   draw_footer(edit stage, app, forecast, reach)
   match app.game.phase {
+    _ if app.is_asking_to_quit => draw_quit_question(edit stage)
     _ if app.is_paused => draw_rules(edit stage, support)
     :won => draw_win(edit stage, app, are_wings_up)
     :lost(loss) => draw_loss(edit stage, loss, app.game.grub)

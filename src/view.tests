@@ -221,12 +221,12 @@ test "p, ? and Esc pause and show the rules" {
   expect not player.screen().contains("HAND-ME-DOWN") and player.app.game.yarn.pulled == 1
 }
 
-test "q only pauses an attempt, and then quits" {
+test "q only pauses an attempt, and then asks whether to quit" {
   var player = Player.new()
   player.press("aq")
   expect player.app.is_paused and not player.session.has_quit()
   player.press("q")
-  expect player.session.has_quit()
+  expect not player.session.has_quit() and player.after("y").session.has_quit()
 }
 
 test "n and b change the sweater, but not during an attempt, and r starts again" {
@@ -258,7 +258,7 @@ test "only q does anything while the terminal is too small" {
   player.press("dw \rrnp")
   expect player.app.game == before and not player.app.is_paused and not player.session.has_quit()
   player.press("q")
-  expect player.session.has_quit()
+  expect not player.session.has_quit() and player.after("y").session.has_quit()
 }
 
 test "a hop from the collar doesn't hide how many bites are left" {
@@ -304,7 +304,7 @@ test "the game can be played with Caps Lock on" {
   expect player.app.game.grub.spot.column == 1
   player.press("P")
   expect player.app.is_paused and not player.session.has_quit()
-  player.press("Q")
+  player.press("QY")
   expect player.session.has_quit()
 }
 
@@ -313,7 +313,7 @@ test "every capital acts as its small letter, on every screen" {
   for player in players_in_every_phase() {
     var cramped = player
     cramped.session.resize((40, 10))
-    for before in [player, player.after("p"), player.after("c"), cramped] {
+    for before in [player, player.after("p"), player.after("c"), player.after("qq"), cramped] {
       differing = "ABCDEFGHIJKLMNOPQRSTUVWXYZ".char_list().filter(letter => {
         (capital, small) = (before.after("{letter}"), before.after("{letter.lower_ascii()}"))
         capital.app != small.app or capital.session.has_quit() != small.session.has_quit()
@@ -324,7 +324,7 @@ test "every capital acts as its small letter, on every screen" {
   }
 }
 
-test "q after a win shows the rules and keeps the star, and only a second q quits" {
+test "q after a win shows the rules and keeps the star, and only a second q and y quit" {
   var player = Player.new()
   player.play(answer(:stripes), until: _ => false)
   player.press("q")
@@ -332,10 +332,10 @@ test "q after a win shows the rules and keeps the star, and only a second q quit
   expect player.screen().contains("HAND-ME-DOWN")
   player.press("\r")
   expect player.screen().contains("Sweaters  ★ · ·")
-  expect not player.after("q").session.has_quit() and player.after("qq").session.has_quit()
+  expect not player.after("qy").session.has_quit() and player.after("qqy").session.has_quit()
 }
 
-test "no one key quits while the sweaters are in sight, and q on the rules card always does" {
+test "no one key quits while the sweaters are in sight, and q and y on the rules card always do" {
   set_time_limit(120s)
   for player in players_in_every_phase() {
     quitting = List
@@ -344,7 +344,7 @@ test "no one key quits while the sweaters are in sight, and q on the rules card 
 
     expect quitting == []
     var paused = player.after("q")
-    expect paused.screen().contains("HAND-ME-DOWN") and paused.after("q").session.has_quit()
+    expect paused.screen().contains("HAND-ME-DOWN") and paused.after("qy").session.has_quit()
     expect paused.after("\r").app == player.app
   }
 }

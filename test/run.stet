@@ -39,12 +39,13 @@ fn main() {
     ("u", "●●●"),
     ("U", "No bite to take back."),
     ("q", "Enter to play"),
+    ("qqq", "Quit? Nothing is saved."),
   ] {
     terminal.add(keys.bytes)
     wait_for(terminal, edit screen, expected)
   }
 
-  terminal.add("q".bytes)
+  terminal.add("y".bytes)
 
   // Read to the end, since it can't end while the terminal's buffer is full.
   while tasks.limit_waits(10s, () => terminal.next()) is not none {}
