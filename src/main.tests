@@ -22,6 +22,22 @@ test "q quits, and the terminal is put back" {
   expect Stdout.out.contains("Nibble out")
 }
 
+test "q quits at once on a terminal that's too small from the start" {
+  run_as_written()
+  (Terminal.columns, Terminal.rows) = (60, 20)
+  Stdin.after(1s, "q")
+  expect main() == 0 and not Stdout.out.contains("Quit?")
+}
+
+test "under the question, Y quits and so does Ctrl-C, and the terminal is put back" {
+  run_as_written()
+  (key, exit_code) = each(("Y", 0), ("\x03", 130))
+  Stdin.after(1s, "\rs" + "q".repeat(30))
+  Stdin.after(2s, key)
+  expect main() == exit_code and Terminal.mode is :normal
+  expect Stdout.out.contains("Quit? Nothing is saved.")
+}
+
 test "all the sweaters can be played through from the keyboard" {
   run_as_written()
   set_time_limit(120s)

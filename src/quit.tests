@@ -103,3 +103,65 @@ test "without a y, no keys, waits or resizes quit while I have a star or an atte
     }
   }
 }
+
+// The twin takes the same steps, but for those that ask the question or pass under it.
+test "being asked and staying changes nothing, whatever is pressed and however long I take" {
+  set_time_limit(120s)
+  var rng = random.new(2), stays = 0
+  for start in players_with_something_to_lose() + [Player.new().after("sc ")] {
+    var player = copy start, twin = copy start, is_asked = false, is_too_small = false
+    for _ in 0..150 {
+      step = draw_step(edit rng)
+      if step is :resize(columns, _) {
+        is_too_small = columns < 80
+        twin.follow(step)
+      } else if is_asked {
+        is_asked = step is not :press("n" | "N" | "\r" | "\x1b")
+        if not is_asked { stays += 1 }
+      } else if step is :press("q" | "Q") and (is_too_small or twin.app.is_paused) {
+        if not twin.has_something_to_lose() { continue }
+        is_asked = true
+      } else {
+        twin.follow(step)
+      }
+
+      player.follow(step)
+      expect player.is_asked() == is_asked and player.app.game == twin.app.game
+      if not is_asked { expect player.app == twin.app }
+    }
+  }
+
+  expect stays >= 50
+}
+
+test "after the question, the game goes on from the very moment that it stopped" {
+  var steady = Player.new().after("sw"), asked = Player.new().after("sw")
+  for _ in 0..90 {
+    steady.pass(10ms)
+    asked.pass(10ms)
+    asked.press("qq")
+    asked.pass(30ms)
+    asked.press("n\r")
+    expect asked.app == steady.app
+  }
+
+  expect asked.app.game.yarn.pulled == 1
+}
+
+test "the question takes the place of the rules, and the bottom line has just its answers" {
+  var player = Player.new().after("sqq")
+  expect not player.screen().contains("HAND-ME-DOWN")
+  expect player.screen().lines()[23].trim() == "y quit  n stay"
+}
+
+test "with no star and no attempt under way, q quits without asking" {
+  var loser = Player.new().after("a")
+  loser.wait(12s)
+  expect loser.app.game.phase is :lost(_)
+  for player in [Player.new(), Player.new().after("sr"), Player.new().after("ch "), loser] {
+    expect not player.after("q").session.has_quit() and player.after("qq").session.has_quit()
+    var cramped = copy player
+    cramped.session.resize((60, 20))
+    expect cramped.after("q").session.has_quit()
+  }
+}
