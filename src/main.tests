@@ -14,6 +14,22 @@ with Env = FakeEnv.new(),
   Stdout, Console = FakeStdout.new(),
   Terminal = FakeTerminal.new()
 
+// Runs main, and types each key that long after the one before. Returns the last that it showed.
+fn screen_after(keys: [(Duration, Str)]) -> tui.Frame {
+  var time = 0s
+  for (gap, key) in keys {
+    time += gap
+    Stdin.after(time, key)
+  }
+
+  Stdin.after(time + 200ms, "\x03")
+  Stdout.out.clear()
+  expect main() == 130
+  var pane = tui.Pane.new(80, 24, 0)
+  _ = pane.push(Stdout.out.cut_bytes("\x1b[?1049l").0)
+  pane.frame(0)
+}
+
 test "q quits, and the terminal is put back" {
   // If the q were lost, the program would rightly keep running.
   run_as_written()
@@ -69,13 +85,27 @@ test "all the sweaters can be played through from the keyboard" {
 test "a terminal with 16 colors gets the yarn's own colors for those" {
   run_as_written()
   Env.vars["TERM"] = "xterm"
-  Stdin.after(1s, "\rn")
-  Stdin.after(2s, "\x03")
-  _ = main()
-  var pane = tui.Pane.new(80, 24, 0)
-  _ = pane.push(Stdout.out.cut_bytes("\x1b[?1049l").0)
   pink = tui.Style { color: :numbered(15), background: :numbered(9) }
-  expect pane.frame(0).runs().any(runs => runs.any(run => run.style == pink))
+  expect screen_after([(1s, "\rn")]).runs().any(runs => runs.any(run => run.style == pink))
+}
+
+const left = "\x1b[D"
+const escape = "\x1b"
+
+test "Esc pauses the flight, however closely another key follows" {
+  run_as_written()
+  (key, gap) = (each("d", "\x1b[C", " "), each(20ms, 0ms))
+  keys: List<(Duration, Str)> = [(1s, "\r"), (200ms, left), (200ms, escape), (gap, key)]
+  expect screen_after(keys).text().contains("HAND-ME-DOWN")
+  resumed = screen_after(keys + [(200ms, "\r")]).text()
+  expect not resumed.contains("HAND-ME-DOWN") and resumed.lines()[2].starts_with("     :))")
+}
+
+test "Esc closes the plan, and a d that follows closely moves the grub" {
+  run_as_written()
+  shown =
+    screen_after([(1s, "\r"), (200ms, left), (200ms, "c"), (200ms, escape), (20ms, "d")]).text()
+  expect not shown.contains("Plan:") and shown.lines()[2].starts_with("        ((:")
 }
 
 test "Ctrl-C isn't a success" {
