@@ -108,6 +108,28 @@ test "Esc closes the plan, and a d that follows closely moves the grub" {
   expect not shown.contains("Plan:") and shown.lines()[2].starts_with("        ((:")
 }
 
+test "Esc and any other key do the same close together as they do far apart" {
+  run_as_written()
+  set_time_limit(120s)
+  arrows: List<Text> = [left, "\x1b[A", "\x1b[B", "\x1b[C", "\x1bOC"]
+  typed = List.filled_by(128, code => "{Char(u8(code))}") + arrows + ["é"]
+
+  // Ctrl-C and Ctrl-Z leave no screen to compare.
+  for key in typed.filter(each => each != "\x03" and each != "\x1a") {
+    far_apart = screen_after([(100ms, escape), (100ms, key)]).text()
+    for gap in [0ms, 20ms] {
+      expect screen_after([(200ms - gap, escape), (gap, key)]).text() == far_apart
+    }
+  }
+}
+
+test "Ctrl-C quits right behind an Esc" {
+  run_as_written()
+  Stdin.after(1s, escape + "\x03")
+  Stdin.after(2s, "qq")
+  expect main() == 130
+}
+
 test "Ctrl-C isn't a success" {
   run_as_written()
   Stdin.after(1s, "\x03")
