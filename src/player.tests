@@ -44,7 +44,7 @@ pub fn Player.pass(edit self, time: Duration) {
 }
 
 pub fn Player.press(edit self, keys: Str) {
-  @session.send_keys(keys)
+  @session.send_keys(keys, uses_alt: false)  // as main reads them
   _ = @frame()
 }
 

@@ -59,6 +59,14 @@ fn is_pressed(key: Key) -> Bool {
   ui.is_pressed(key) or (key is :char(letter) and ui.is_pressed(:char(letter.upper_ascii())))
 }
 
+// Esc and [ or O begin a terminal's codes. If no code follows, they arrive as Alt and that key,
+// which has no use of its own here.
+fn is_escape_pressed() -> Bool {
+  ui.is_pressed(:escape)
+    or ui.is_pressed(:char('['), mods: :alt)
+    or ui.is_pressed(:char('O'), mods: :alt)
+}
+
 fn handle_keys(edit app: App) {
   // Only the first handler that asks for a key gets it, so the plan's keys come first.
   if app.is_planning() { handle_plan_keys(edit app) }
@@ -70,7 +78,7 @@ fn handle_keys(edit app: App) {
   if is_pressed(:char('c')) { app.toggle_plan() }
   if is_pressed(:enter) { app.go_on() }
   if is_pressed(:char('r')) { app.restart() }
-  if is_pressed(:char('p')) or is_pressed(:char('?')) or is_pressed(:escape) {
+  if is_pressed(:char('p')) or is_pressed(:char('?')) or is_escape_pressed() {
     if app.is_paused { app.resume() } else { app.pause() }
   }
 
@@ -88,7 +96,7 @@ fn quit_or_ask(edit app: App) {
 // q is no answer, since it may still be held.
 fn handle_answer(edit app: App) {
   if is_pressed(:char('y')) { ui.quit() }
-  if is_pressed(:char('n')) or is_pressed(:enter) or is_pressed(:escape) { app.stay() }
+  if is_pressed(:char('n')) or is_pressed(:enter) or is_escape_pressed() { app.stay() }
 }
 
 // The keys that move the grub move the cursor instead, and the one that nibbles chalks.
@@ -107,7 +115,7 @@ fn handle_plan_keys(edit app: App) {
   // Some terminals send Ctrl-H for Backspace.
   if is_pressed(:backspace) or ui.is_pressed(:char('h'), mods: :ctrl) { app.wipe_chalk() }
   if is_pressed(:char('h')) { app.ask_for_hint() }
-  if is_pressed(:escape) { app.toggle_plan() }
+  if is_escape_pressed() { app.toggle_plan() }
 }
 
 fn draw(edit frame: Frame, app: App, are_wings_up: Bool, support: ColorSupport) {

@@ -38,8 +38,8 @@ fn main() {
     (" ", "●●○"),
     ("u", "●●●"),
     ("U", "No bite to take back."),
-    ("q", "Enter to play"),
-    ("qqq", "Quit? Nothing is saved."),
+    ("\x1bd", "Enter to play"),
+    ("\rqqq", "Quit? Nothing is saved."),
   ] {
     terminal.add(keys.bytes)
     wait_for(terminal, edit screen, expected)
