@@ -89,6 +89,18 @@ test "a terminal with 16 colors gets the yarn's own colors for those" {
   expect screen_after([(1s, "\rn")]).runs().any(runs => runs.any(run => run.style == pink))
 }
 
+test "with NO_COLOR, the sleeves' places are blank, and the rest is drawn as it is in color" {
+  run_as_written()
+  Env.vars["TERM"] = "xterm-256color"
+  in_color = screen_after([(1s, "\r")]).text()
+  Env.vars["NO_COLOR"] = "1"
+  var sleeveless = in_color
+  for block in "█▄▀▐▌".chars { sleeveless = sleeveless.replace("{block}", " ") }
+  expect sleeveless != in_color
+  expect screen_after([(1s, "\r")]).text().lines()
+    == sleeveless.lines().map(line => line.trim_end())
+}
+
 const left = "\x1b[D"
 const escape = "\x1b"
 
