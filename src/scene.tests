@@ -530,6 +530,30 @@ test "the sleeves are plain shadow in every phase" {
   }
 }
 
+// Returns a player in each phase, in a pause, in the plan, under the question and on each sweater.
+fn players_on_every_screen() -> List<Player> {
+  players_in_every_phase()
+    + ["p", "c", "sqq"].map(keys => Player.new().after(keys))
+    + List.filled_by(Pattern.all.size, sweater => Player.new().after("n".repeat(sweater) + "s"))
+}
+
+test "on any terminal the sleeves are darker than all the wool, and with no colors they're blank" {
+  set_time_limit(120s)
+  var players = players_on_every_screen()
+  for edit player in players {
+    dyed = Screen.of(player.frame())
+    for support in ColorSupport.all {
+      screen = player.on_terminal(support)
+      for shades in Shades.all {
+        sleeve = screen.lightness_of_sleeves(dyed, shades).max() else panic("no sleeves")
+        wool = screen.lightness_of_yarn(dyed, shades, is_woolly: true).min() else panic("no wool")
+        expect sleeve < wool
+        if support is :plain | :no_color { expect sleeve == 0 }
+      }
+    }
+  }
+}
+
 test "the >< mark has a color that neither the grub nor any stitch has, on any color terminal" {
   support: ColorSupport = each(:ansi16, :ansi256, :true_color)
   var player = Player.new()
@@ -548,9 +572,7 @@ test "in 16 colors, the heart's rose outline is pale, and its wine middle is dar
 
 test "in 16 colors, all the wool on the screen is clearly paler than any silk" {
   set_time_limit(120s)
-  var players = players_in_every_phase()
-  players.push(Player.new().after("p"))
-  for sweater in 0..Pattern.all.size { players.push(Player.new().after("n".repeat(sweater) + "s")) }
+  var players = players_on_every_screen()
   for edit player in players {
     (dyed, basic) = (Screen.of(player.frame()), player.on_terminal(:ansi16))
     for shades in Shades.all {

@@ -3,7 +3,7 @@ import colors { ColorSupport }
 import extra/tui
 import ./cloth { Spot }
 import ./color { Color }
-import ./palette { Rgb, dye, grub_green, mark_blue, night, white }
+import ./palette { Rgb, dye, grub_green, mark_blue, night, shadow, white }
 
 data Cell { mark: Char, style: tui.Style }
 
@@ -92,33 +92,68 @@ pub table Shades | lightness: [Int; 16] {
   linux          | [0, 51, 100, 101, 19, 70, 119, 170, 85, 136, 185, 236, 104, 155, 204, 255]
 }
 
-fn Shades.of(self, color: tui.Color) -> Int {
-  :numbered(number) = color else {
-    basics: List<tui.Color> = [:black, :red, :green, :yellow, :blue, :magenta, :cyan, :white]
-    return @lightness[basics.find(color) else panic("that isn't one of the 16 colors")]
+// Returns one of the 256 colors after the first 16, which are a cube and then a row of grays.
+fn numbered_color(number: Int) -> Rgb {
+  if number >= 232 {
+    level = u8(8 + 10 * (number - 232))
+    return Rgb { red: level, green: level, blue: level }
   }
 
-  @lightness[number]
+  levels: [u8; 6] = [0, 95, 135, 175, 215, 255]
+  place = number - 16
+  Rgb { red: levels[place / 36], green: levels[place / 6 % 6], blue: levels[place % 6] }
 }
 
-// Returns how light each cell of wool, or of silk, looks in 16 colors. `dyed` is the same screen in
-// true color, which tells the yarns apart.
+fn lightness_of(color: Rgb) -> Int { (30 * Int(color.red) + 59 * Int(color.green) + 11 * Int(color.blue)) / 100 }
+
+// `usual` is what the terminal shows when it's given no color.
+fn Shades.of(self, color: tui.Color, usual: tui.Color) -> Int {
+  basics: List<tui.Color> = [:black, :red, :green, :yellow, :blue, :magenta, :cyan, :white]
+  match if color is :usual { usual } else { color } {
+    :rgb(red, green, blue) => lightness_of(Rgb { red, green, blue })
+    :numbered(number) if number >= 16 => lightness_of(numbered_color(number))
+    :numbered(number) => @lightness[number]
+    basic => @lightness[basics.find(basic) else panic("that isn't one of the 16 colors")]
+  }
+}
+
+// Returns how light a cell looks on a terminal whose usual text is white on black.
+fn Cell.lightness(self, shades: Shades) -> Int {
+  inked = match @mark {
+    ' ' => 0
+    '█' | '▄' | '▀' | '▐' | '▌' => 100  // A half block is judged by its solid half.
+    '▓' => 75
+    '▒' => 50
+    else => 25
+  }
+
+  (ink, paper) = (shades.of(@style.color, :white), shades.of(@style.background, :black))
+  (ink * inked + paper * (100 - inked)) / 100
+}
+
+// Returns how light each cell of wool, or of silk, looks. `dyed` is the same screen in true color,
+// which tells the yarns apart.
 pub fn Screen.lightness_of_yarn(self, dyed: Screen, shades: Shades, is_woolly: Bool) -> List<Int> {
   var found = List<Int>()
   for row, cells in @rows {
     for column, cell in cells {
       yarn = dyed.rows[row].get(column) else continue
       color = Color.from_letter(letter_of(yarn)) else continue
-      if color.is_woolly != is_woolly { continue }
-      inked = match cell.mark {
-        ' ' => 0
-        '▓' => 75
-        '▒' => 50
-        else => 25
-      }
+      if color.is_woolly == is_woolly { found.push(cell.lightness(shades)) }
+    }
+  }
 
-      (ink, paper) = (shades.of(cell.style.color), shades.of(cell.style.background))
-      found.push((ink * inked + paper * (100 - inked)) / 100)
+  found
+}
+
+// Returns how light each cell looks where `dyed`, the same screen in true color, has a sleeve.
+pub fn Screen.lightness_of_sleeves(self, dyed: Screen, shades: Shades) -> List<Int> {
+  var found = List<Int>()
+  for row, cells in dyed.rows {
+    for column, sleeve in cells {
+      if sleeve.mark == ' ' or sleeve.style != shadow.on(night) { continue }
+      cell = @rows[row].get(column) else Cell { mark: ' ', style: tui.Style {} }
+      found.push(cell.lightness(shades))
     }
   }
 
