@@ -27,6 +27,7 @@ SPEC.md is a short brief, so these were decided here:
 13. A bite that's been taken back leaves no trace in either sweater, my bites or my star.
 14. u never takes the grub to another spot, or hurries or holds up the unraveling.
 15. Being asked whether to quit, and staying, changes nothing in my game.
+16. On any terminal, the sleeves never look paler than wool.
 
 ## Other rules
 - A sweater allows two bites more than its par. Nibbling at a hole or at thin air costs nothing.
@@ -44,7 +45,7 @@ SPEC.md is a short brief, so these were decided here:
 - Nothing covers the heading. A jump that would reach it is drawn short.
 - Wool, wool that's out of reach and silk look different on any terminal, even with 16 colors or none. With 16 colors too, all wool is clearly paler than any silk, which is thin colored marks on black there.
 - The `><` mark has a color that neither the grub nor any stitch has.
-- Both sweaters' sleeves are plain shadow, which 16 colors show as the background.
+- Both sweaters' sleeves are plain shadow, which 16 colors show as the background. With no colors they aren't drawn.
 - The bottom line names only keys that are of use in that part of the game, or in that plan, pause or question.
 - Any sweater can be chosen with n and b, except from an attempt's first move until it's won or lost, paused or not. r always starts over, and a pause stays paused.
 - A win at par earns ★, unless I've had a hint on that sweater, and any other win ☆. A ★ is never taken away. The bottom line warns of what a hint costs, and the win's card says so. Nothing is saved when the program ends.

@@ -67,7 +67,9 @@ fn mirrored(line: Str) -> Text {
 
 // The sleeves have no stitches, and are only there to make a rectangle look like a sweater. They're
 // plain shadow, so that they don't look like somewhere to crawl.
-pub fn draw_sleeves(edit frame: Frame, placement: Placement, cloth: Cloth) {
+pub fn draw_sleeves(edit frame: Frame, placement: Placement, cloth: Cloth, support: ColorSupport) {
+  // With no colors they'd be solid blocks in the color of the text, which is paler than any wool.
+  if support is :plain | :no_color { return }
   (right, top) = placement.corner(Spot { column: cloth.width, row: cloth.height() - 1 })
   for below, line in sleeve(placement.gauge) {
     frame.put(placement.left - line.char_count(), top + below, line, shadow.on(night))

@@ -18,7 +18,7 @@ pub fn draw_preview(
 ) {
   sweater = forecast.sweater
   bite = forecast.marked
-  draw_sleeves(edit frame, placement, sweater)
+  draw_sleeves(edit frame, placement, sweater, support)
   for index, stitch in sweater.stitches {
     color = stitch else continue
     spot = sweater.spot_of(index)

@@ -137,7 +137,7 @@ fn draw_climb(edit frame: Frame, game: Game, camera: Camera, support: ColorSuppo
 
   // It has a frame of its own, which cuts off the rows that are out of sight.
   var close_up = dark_frame(strand_column, hem_row)
-  draw_sleeves(edit close_up, placement, sweater)
+  draw_sleeves(edit close_up, placement, sweater, support)
   for index, stitch in sweater.stitches {
     if stitch is some(color) {
       draw_stitch(edit close_up, placement, sweater.spot_of(index), color, support)
@@ -151,7 +151,7 @@ fn draw_climb(edit frame: Frame, game: Game, camera: Camera, support: ColorSuppo
 
 fn draw_old_sweater(edit frame: Frame, game: Game, support: ColorSupport) {
   sweater = game.old_sweater()
-  draw_sleeves(edit frame, old_placement, sweater)
+  draw_sleeves(edit frame, old_placement, sweater, support)
   for index, stitch in sweater.stitches {
     color = stitch else continue
     spot = sweater.spot_of(index)

@@ -104,7 +104,9 @@ fn numbered_color(number: Int) -> Rgb {
   Rgb { red: levels[place / 36], green: levels[place / 6 % 6], blue: levels[place % 6] }
 }
 
-fn lightness_of(color: Rgb) -> Int { (30 * Int(color.red) + 59 * Int(color.green) + 11 * Int(color.blue)) / 100 }
+fn lightness_of(color: Rgb) -> Int {
+  (30 * Int(color.red) + 59 * Int(color.green) + 11 * Int(color.blue)) / 100
+}
 
 // `usual` is what the terminal shows when it's given no color.
 fn Shades.of(self, color: tui.Color, usual: tui.Color) -> Int {
