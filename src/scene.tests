@@ -12,7 +12,7 @@ import ./palette { night, shadow }
 import ./pattern { Pattern, answer }
 import ./player { Player, players_in_every_phase }
 import ./reach { Reach }
-import ./screen { Area, Screen, Shades }
+import ./screen { Area, Screen, Shades, is_gray }
 
 // Returns how far along the yarn a spot of the old sweater is.
 fn along_yarn(column: Int, row: Int) -> Int {
@@ -581,4 +581,14 @@ test "in 16 colors, all the wool on the screen is clearly paler than any silk" {
       expect (wool.min() else panic("no wool")) >= (silk.max() else panic("no silk")) + 60
     }
   }
+}
+
+test "in 256 colors, the preview's unknitted teal and navy have different backgrounds, and no gray" {
+  player = Player.new()
+  (teal, navy) = (Spot { column: 0, row: 13 }, Spot { column: 1, row: 13 })
+  sweater = player.app.game.new_sweater()
+  expect sweater.color_at(teal) == :teal and sweater.color_at(navy) == :navy
+  screen = player.on_terminal(:ansi256)
+  papers = [teal, navy].map(spot => screen.paper(preview_area(player.app), spot))
+  expect papers[0] != papers[1] and not papers.any(paper => is_gray(paper))
 }

@@ -86,6 +86,16 @@ pub fn Screen.marks_backed_like(self, area: Area, spot: Spot) -> Text {
   marks
 }
 
+// Returns the background of a spot, on a terminal with 256 colors.
+pub fn Screen.paper(self, area: Area, spot: Spot) -> Rgb { @cells(area, spot)[0].paper() }
+
+fn Cell.paper(self) -> Rgb {
+  :numbered(number) = @style.background else panic("that isn't one of the 256 colors")
+  numbered_color(number)
+}
+
+pub fn is_gray(color: Rgb) -> Bool { color.red == color.green == color.blue }
+
 // How light the 16 colors are by default, from 0 to 255, on the two usual terminals that have them.
 pub table Shades | lightness: [Int; 16] {
   xterm          | [0, 61, 120, 182, 27, 85, 144, 229, 127, 76, 150, 226, 111, 105, 179, 255]
