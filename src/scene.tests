@@ -12,7 +12,7 @@ import ./palette { night, shadow }
 import ./pattern { Pattern, answer }
 import ./player { Player, players_in_every_phase }
 import ./reach { Reach }
-import ./screen { Area, Screen, Shades, is_gray }
+import ./screen { Area, Screen, Shades, is_gray, silk_of_hue }
 
 // Returns how far along the yarn a spot of the old sweater is.
 fn along_yarn(column: Int, row: Int) -> Int {
@@ -591,4 +591,31 @@ test "in 256 colors, the preview's unknitted teal and navy have different backgr
   screen = player.on_terminal(:ansi256)
   papers = [teal, navy].map(spot => screen.paper(preview_area(player.app), spot))
   expect papers[0] != papers[1] and not papers.any(paper => is_gray(paper))
+}
+
+test "in 256 colors, all silk has a background of its own hue, and marks that can be seen" {
+  var player = Player.new().after("n".repeat(each(0..Pattern.all.size))), marks = Set<Char>()
+
+  // The ride takes every stitch from the old sweater to the new one.
+  player.tap("s".repeat(9), tick_time)
+  player.press("\r")
+  while player.app.game.phase is not :climbing {
+    for cell in player.on_terminal(:ansi256).silk_cells(Screen.of(player.frame())) {
+      expect silk_of_hue(cell.paper) == cell.dye and cell.is_legible
+      marks.add(cell.mark)
+    }
+
+    player.wait(tick_time)
+  }
+
+  expect "v≈·/".chars.all(mark => marks.has(mark))
+}
+
+test "in 256 colors, no dull wool has the background of a silk" {
+  var player = Player.new().after("n".repeat(each(0..Pattern.all.size)) + "s")
+  screen = player.on_terminal(:ansi256)
+  silks = screen.silk_cells(Screen.of(player.frame())).map(cell => cell.paper)
+  dull = footings(player.app).filter(((_, _, footing)) => footing is :wool_out_of_reach)
+  expect not dull.is_empty()
+    and dull.all(((area, spot, _)) => not silks.has(screen.paper(area, spot)))
 }

@@ -172,6 +172,37 @@ pub fn Screen.lightness_of_sleeves(self, dyed: Screen, shades: Shades) -> List<I
   found
 }
 
+// A cell of silk on a terminal with 256 colors. `is_legible` means that any mark stands out.
+pub data SilkCell { dye: Color, mark: Char, paper: Rgb, is_legible: Bool }
+
+// `dyed` is the same screen in true color, which tells the yarns apart.
+pub fn Screen.silk_cells(self, dyed: Screen) -> List<SilkCell> {
+  var found = List<SilkCell>()
+  for row, cells in @rows {
+    for column, cell in cells {
+      yarn = dyed.rows[row].get(column) else continue
+      color = Color.from_letter(letter_of(yarn)) else continue
+      if color.is_woolly { continue }
+      contrast = Shades.xterm.of(cell.style.color, :white) - lightness_of(cell.paper())
+      is_legible = cell.mark == ' ' or contrast.abs() >= 20
+      found.push(SilkCell { dye: color, mark: cell.mark, paper: cell.paper(), is_legible })
+    }
+  }
+
+  found
+}
+
+// Returns the silk whose dye is nearest to this color in hue, or none for a gray.
+pub fn silk_of_hue(color: Rgb) -> Color? {
+  if is_gray(color) { return none }
+  Color.all.filter(each => not each.is_woolly).max_by(silk => {
+    (a, b) = (channels(color), channels(dye(silk)))
+    dot(a, b) * dot(a, b) / dot(b, b)
+  })
+}
+
+fn channels(color: Rgb) -> [Int; 3] { [Int(color.red), Int(color.green), Int(color.blue)] }
+
 // Returns the spots where the grub is drawn.
 pub fn Screen.grubs(self, area: Area) -> List<Spot> {
   var spots = List<Spot>()
