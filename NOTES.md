@@ -44,6 +44,7 @@ SPEC.md is a short brief, so these were decided here:
 - The climb's close-up scrolls to keep the grub in sight, even in a jump at the collar or with ↓ held.
 - Nothing covers the heading. A jump that would reach it is drawn short.
 - Wool, wool that's out of reach and silk look different on any terminal, even with 16 colors or none. With 16 colors too, all wool is clearly paler than any silk, which is thin colored marks on black there.
+- With 256 colors, each silk has a background of its own hue and never a gray, whether it's knitted, unknitted or coming loose. Only its marks tell those apart there.
 - The `><` mark has a color that neither the grub nor any stitch has.
 - Both sweaters' sleeves are plain shadow, which 16 colors show as the background. With no colors they aren't drawn.
 - The bottom line names only keys that are of use in that part of the game, or in that plan, pause or question.

@@ -58,15 +58,20 @@ pub type Look = knitted | loose | swatch | bright | bright_arrow | dull | dull_a
 pub fn stitch_style(color: Color, look: Look, support: ColorSupport) -> Style {
   if support is :ansi16 { return basic_style(color, look) }
   hue = dye(color)
+
+  // With 256 colors a darkened silk turns gray, so there only its marks tell its looks apart.
+  keeps_its_dye = support is :ansi256 and not color.is_woolly
   match look {
     :knitted if color.is_woolly => hue.on(hue.toward(night, 45))
     :knitted => hue.toward(white, 14).on(hue)
+    :loose if keeps_its_dye => alarm.on(hue, bold: true)
     :loose => alarm.on(hue.toward(night, 30), bold: true)
     :swatch => hue.toward(white, 20).on(hue)
     :bright => hue.on(hue.toward(night, 30))
     :bright_arrow => night.on(hue.toward(night, 8))
     :dull => hue.on(hue.toward(night, 68))
     :dull_arrow => night.on(hue.toward(night, 53))
+    :unknitted if keeps_its_dye => hue.toward(white, 20).on(hue)
     :unknitted => hue.on(hue.toward(night, 55))
   }
 }
