@@ -260,6 +260,19 @@ test "a chalked stitch that's been pulled doesn't count until r brings it back" 
   expect player.after("b").marks() == [at(9, 15)]
 }
 
+test "a way that chalk opens comes with a warning, and one that real bites open doesn't" {
+  var player = Player.new()
+  player.tap("c" + "d".repeat(14) + " ", 200ms)
+  expect player.heading() == "Plan: the way up is open"
+  expect player.advice() == "That opens the way, if you can get to each mark before it unravels."
+  player.tap(" ", 200ms)
+  expect player.heading() == "Plan: stuck at row 5 of 17"
+  expect player.advice() == "Without the >< stitch: the way up is open"
+  player.tap("cs c", 200ms)
+  expect player.heading() == "Plan: the way up is open" and player.marks() == []
+  expect player.advice() == "Time has stopped. Chalk the stitches that you mean to eat."
+}
+
 test "the preview ignores the marks once they outnumber the bites left" {
   var player = Player.new().after("c")
   for column, verdict in ["the way up is open", "the way up is open", "stuck at row 5 of 17"] {
