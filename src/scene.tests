@@ -331,7 +331,12 @@ test "whatever is eaten and taken back, the screen has the colors that the other
 }
 
 // The plan's rules, followed by hand. `marks` is in the order that they were chalked.
-type PlanByHand { marks: List<Size> = [], column: Int = 0, row: Int = 8 }
+// `is_refused` means that a mark was refused, and no key has done anything since.
+type PlanByHand { marks: List<Size> = [], column: Int = 0, row: Int = 8, is_refused: Bool = false }
+
+fn PlanByHand.open(edit self, app: App) {
+  (@column, @row, @is_refused) = (app.game.grub.spot.column, min(app.game.grub.spot.row, 8), false)
+}
 
 fn bites_left(app: App) -> Int { app.pattern.par + 2 - app.game.yarn.bites() }
 
@@ -346,7 +351,7 @@ fn PlanByHand.could_chalk(self, app: App) -> Bool {
 }
 
 fn PlanByHand.press(edit self, key: Char, app: App) {
-  index = @index()
+  (index, marked) = (@index(), @marks.size)
   match key {
     'a' => @column = max(@column - 1, 0)
     'd' => @column = min(@column + 1, 14)
@@ -355,6 +360,12 @@ fn PlanByHand.press(edit self, key: Char, app: App) {
     ' ' if @could_chalk(app) => @marks.push(index)
     ' ' if app.game.yarn.has(index) => @marks.retain(mark => mark != index)
     else => {}
+  }
+
+  if @index() != index or @marks.size != marked {
+    @is_refused = false
+  } else if key == ' ' and app.game.yarn.has(index) {
+    @is_refused = true
   }
 }
 
@@ -374,8 +385,17 @@ fn PlanByHand.check(self, frame: Frame, app: App) {
   }
 
   if not @could_chalk(app) {
-    expect not lines[22].contains("><")
-    expect not lines[22].contains(if is_too_many { "Chalk the stitches" } else { "Rub out" })
+    expect lines[22].trim()
+      == if @is_refused {
+        "You'd have no bite left for that stitch, so it can't be chalked."
+      } else if is_too_many {
+        "Rub out some chalk: you have more marks than bites."
+      } else if heading == "the way up is open" and not planned.is_empty() {
+        "That opens the way, if you can get to each mark before it unravels."
+      } else {
+        "Time has stopped. Chalk the stitches that you mean to eat."
+      }
+
     return check_preview(screen, app, none, planned)
   }
 
@@ -403,8 +423,7 @@ test "whatever is chalked, eaten and pulled, the plan shows what eating its mark
 
   for (plan_keys, flight_keys) in rounds {
     player.press("c")
-    (plan.column, plan.row) =
-      (player.app.game.grub.spot.column, min(player.app.game.grub.spot.row, 8))
+    plan.open(player.app)
     plan.check(player.frame(), player.app)
     was_too_many = was_too_many or plan.counted(player.app).size > bites_left(player.app)
     was_mark_gone = was_mark_gone or plan.counted(player.app).size < plan.marks.size
@@ -421,6 +440,31 @@ test "whatever is chalked, eaten and pulled, the plan shows what eating its mark
   }
 
   expect was_too_many and was_mark_gone
+}
+
+test "the plan warns of the route from when its chalk opens the way until that's all eaten" {
+  set_time_limit(120s)
+  pattern = each(Pattern.all)
+  var player = Player.new().after("n".repeat(Int(pattern)) + "c"), plan = PlanByHand {}
+  for index in answer(pattern) {
+    spot = player.app.game.old_sweater().spot_of(index)
+    player.chalk(spot.row + 1, spot.column + 1)
+    plan = PlanByHand { marks: plan.marks + [index], column: spot.column, row: spot.row }
+    plan.check(player.frame(), player.app)
+  }
+
+  expect player.advice().starts_with("That opens the way")
+  player.press("c")
+  for press in bot.play(pattern.new_game(), answer(pattern)) else panic("no win") {
+    if press is some(action) { player.press(bot.key_for(action)) }
+    if player.app.game.phase is :holding_on { break }
+    var planner = player.after("c")
+    plan.open(planner.app)
+    plan.check(planner.frame(), planner.app)
+    player.wait(tick_time * bot.ticks_per_press)
+  }
+
+  expect plan.counted(player.app).is_empty()
 }
 
 test "the screen shows what holds the grub, all the way from the collar to a win" {
