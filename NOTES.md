@@ -57,7 +57,8 @@ SPEC.md is a short brief, so these were decided here:
 - Space in the plan ignores a gap, and refuses, saying why, a mark that I'd have no bite left for. It can always rub out a mark that shows.
 - Chalk on a stitch that's been eaten or pulled doesn't show or count until the next attempt, or until that bite is taken back, though Backspace rubs it out too. If the marks that count outnumber my bites left, the preview ignores them all, and the advice says to rub some out, unless it's answering Space or h.
 - In the plan, `><` is the stitch under the cursor, if I could chalk it.
-- The plan's advice says what the `><` stitch would do whenever there is one. In the flight, the advice for an open way and for the loose end comes first, and with no `><` it says to cover a stitch.
+- The plan's advice first answers a refused Space or an h, then asks for fewer marks, and then says what the `><` stitch would do. Failing those, if a mark counts and the way is open, it warns that I have to get to each mark before it unravels.
+- In the flight, the advice for an open way and for the loose end comes first, and with no `><` it says to cover a stitch.
 - Each sweater keeps its own chalk until I quit. Chalk never holds me, or limits what I may eat.
 - Chalk and the cursor look like nothing else on any terminal, and a chalked stitch still shows whether it's wool.
 - Ctrl-H acts as Backspace, since some terminals send that for it.

@@ -32,7 +32,7 @@ fn has_too_many_marks(app: App) -> Bool { app.chalk().spare_bites(app.game) < 0 
 
 pub fn draw_footer(edit frame: Frame, app: App, forecast: Forecast, reach: Reach) {
   line = if app.plan is some(plan) {
-    plan_advice(plan, app, forecast)
+    plan_advice(plan, app, forecast, reach)
   } else if app.refusal is some(refusal) and app.game.phase is :fleeing(_) {
     refusal_advice(refusal)
   } else {
@@ -110,14 +110,23 @@ table refusal_advice(refusal: Refusal) -> Text {
   :too_late => "It's too late to take back that bite: the unraveling has passed its hole."
 }
 
-fn plan_advice(plan: Plan, app: App, forecast: Forecast) -> Text {
+fn plan_advice(plan: Plan, app: App, forecast: Forecast, reach: Reach) -> Text {
   match plan.notice {
     some(:no_bite_left) => "You'd have no bite left for that stitch, so it can't be chalked."
     some(:hint(number)) =>
       "Hint {number} of {answer(app.pattern).size}   {bite_advice(forecast) else ""}"
     some(:too_late_for_hint) => "Hints come before the first move, so press r first."
     none if has_too_many_marks(app) => "Rub out some chalk: you have more marks than bites."
-    none => bite_advice(forecast) else "Time has stopped. Chalk the stitches that you mean to eat."
+    none => bite_advice(forecast) else chalk_advice(app, reach)
+  }
+}
+
+// The plan doesn't check the route to its marks, so it says so when it counts on them.
+fn chalk_advice(app: App, reach: Reach) -> Text {
+  if reach.is_climbable() and app.chalk().marks.any(index => app.game.yarn.has(index)) {
+    "That opens the way, if you can get to each mark before it unravels."
+  } else {
+    "Time has stopped. Chalk the stitches that you mean to eat."
   }
 }
 
