@@ -1,11 +1,6 @@
 # Notes
 
 ## Open questions
-The ticket for u left these open:
-- **Can u take back a bite once the unraveling has passed its hole?** No. The stitch has no hole to return to, and putting it into the baby's sweater would change what's already knitted, against rule 5. u then changes nothing, and the advice says that it's too late.
-- **Does u then skip to an earlier bite?** No. Bites come back only latest first, so the ones before it stay too.
-- **Is a full grub offered u when it's too late?** No. The advice then offers only r.
-
 SPEC.md is a short brief, so these were decided here:
 - **May the grub eat without limit?** No. It could then eat its way to solid wool, so each sweater allows a few bites.
 - **Are the sleeves knitted?** No. Each sweater has one width, so its stitches make a rectangle, and the sleeves are only a shadow behind it.
@@ -32,6 +27,7 @@ SPEC.md is a short brief, so these were decided here:
 ## Other rules
 - A sweater allows two bites more than its par. Nibbling at a hole or at thin air costs nothing.
 - u works only during the flight, outside the plan and with no card showing, and isn't a move. It takes back this attempt's bites, latest first, wherever the grub is. A grub that's hanging or falling just above the hole lands on returned wool at once.
+- Once the unraveling has passed a bite's hole, u doesn't skip to an earlier bite, and a full grub's advice offers only r.
 - When u can't take a bite back, the advice says why until my next move or the flight's end. The plan has its own advice meanwhile.
 - Nothing unravels until the grub first moves or nibbles, and later sweaters unravel faster, or as fast.
 - The grub loses if the stitch that it's standing on is pulled, or if it falls past a hem. In the air it can't be caught.
@@ -47,7 +43,7 @@ SPEC.md is a short brief, so these were decided here:
 - With 256 colors, each silk has a background of its own hue and never a gray, whether it's knitted, unknitted or coming loose. Only its marks tell those apart there.
 - The `><` mark has a color that neither the grub nor any stitch has.
 - Both sweaters' sleeves are plain shadow, which 16 colors show as the background. With no colors they aren't drawn.
-- The bottom line names only keys that are of use in that part of the game, or in that plan, pause or question.
+- The bottom line names only keys that are of use in that part of the game, or in that plan, pause or question. In the flight it says "go" and "bite", so that it fits.
 - Any sweater can be chosen with n and b, except from an attempt's first move until it's won or lost, paused or not. r always starts over, and a pause stays paused.
 - A win at par earns ★, unless I've had a hint on that sweater, and any other win ☆. A ★ is never taken away. The bottom line warns of what a hint costs, and the win's card says so. Nothing is saved when the program ends.
 - Time stops while the terminal is too small. The game runs on while a terminal is stalled.
