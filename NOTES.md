@@ -1,11 +1,5 @@
 # Notes
 
-## Open questions
-SPEC.md is a short brief, so these were decided here:
-- **May the grub eat without limit?** No. It could then eat its way to solid wool, so each sweater allows a few bites.
-- **Are the sleeves knitted?** No. Each sweater has one width, so its stitches make a rectangle, and the sleeves are only a shadow behind it.
-- **Can it nibble the baby's sweater?** No. It has to climb what it has made.
-
 ## Rules that must always hold
 1. The baby's sweater has exactly the old stitches, in the order that they unravel, without the ones I ate.
 2. The yarn goes back and forth, at each sweater's own width.
@@ -25,7 +19,8 @@ SPEC.md is a short brief, so these were decided here:
 16. On any terminal, the sleeves never look paler than wool.
 
 ## Other rules
-- A sweater allows two bites more than its par. Nibbling at a hole or at thin air costs nothing.
+- A sweater allows two bites more than its par, since a grub with no limit could eat its way to solid wool. Nibbling at a hole or at thin air costs nothing.
+- The baby's sweater can't be nibbled. The grub has to climb what it has made.
 - u works only during the flight, outside the plan and with no card showing, and isn't a move. It takes back this attempt's bites, latest first, wherever the grub is. A grub that's hanging or falling just above the hole lands on returned wool at once.
 - Once the unraveling has passed a bite's hole, u doesn't skip to an earlier bite, and a full grub's advice offers only r.
 - When u can't take a bite back, the advice says why until my next move or the flight's end. The plan has its own advice meanwhile.
@@ -42,7 +37,7 @@ SPEC.md is a short brief, so these were decided here:
 - Wool, wool that's out of reach and silk look different on any terminal, even with 16 colors or none. With 16 colors too, all wool is clearly paler than any silk, which is thin colored marks on black there.
 - With 256 colors, each silk has a background of its own hue and never a gray, whether it's knitted, unknitted or coming loose. Only its marks tell those apart there.
 - The `><` mark has a color that neither the grub nor any stitch has.
-- Both sweaters' sleeves are plain shadow, which 16 colors show as the background. With no colors they aren't drawn.
+- The sleeves aren't knitted, since each sweater has one width. They're plain shadow behind it, which 16 colors show as the background. With no colors they aren't drawn.
 - The bottom line names only keys that are of use in that part of the game, or in that plan, pause or question. In the flight it says "go" and "bite", so that it fits.
 - Any sweater can be chosen with n and b, except from an attempt's first move until it's won or lost, paused or not. r always starts over, and a pause stays paused.
 - A win at par earns ★, unless I've had a hint on that sweater, and any other win ☆. A ★ is never taken away. The bottom line warns of what a hint costs, and the win's card says so. Nothing is saved when the program ends.
