@@ -1,10 +1,9 @@
-import ./bot
+import ./player { Player }
 
 fn App.win_by_eating(edit self, meal: [Size]) {
-  for press in bot.play(@game, meal) else panic("that meal can't win") {
-    if press is some(action) { @act(action) }
-    for _ in 0..bot.ticks_per_press { @tick() }
-  }
+  var player = Player { ..Player.new(), app: self }
+  player.play(meal)
+  self = player.app
 }
 
 fn resumed() -> App {

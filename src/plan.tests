@@ -153,7 +153,7 @@ test "each sweater keeps its chalk through a loss, a win and a change of sweater
   expect player.app.game.phase is :lost(_)
   player.press("\r")
   expect player.marks() == [at(8, 3)]
-  player.play(answer(:stripes), until: _ => false)
+  player.play(answer(:stripes))
   player.press("\r")
   expect player.app.pattern == :heart and player.marks() == []
   expect player.after("b").marks() == [at(8, 3)]
@@ -314,13 +314,13 @@ test "h goes round a par answer and chalks nothing, and a win after that earns �
   player.press("h")
   expect player.advice() == "Hint 1 of 4" and player.cursor() == at(8, 9)
   player.press("csr")
-  player.play(answer(:snow), until: _ => false)
+  player.play(answer(:snow))
   screen = player.screen()
   expect screen.contains("Sweaters  · · · · · · ☆") and screen.contains("You had a hint")
 
   // That costs no other sweater its ★.
   player.press("\r")
-  player.play(answer(:stripes), until: _ => false)
+  player.play(answer(:stripes))
   expect player.screen().contains("Sweaters  ★ · · · · · ☆")
     and not player.screen().contains("hint")
 }
@@ -330,10 +330,10 @@ test "chalk costs no ★, and a hint takes none away, but stops a ☆ from becom
   var player = Player.new().after("c")
   player.chalk(7, 13)
   player.press("c")
-  player.play(first_meal.map(index => Size(index)), until: _ => false)
+  player.play(first_meal.map(index => Size(index)))
   expect player.screen().contains("Sweaters  {star} ·")
   player.press("rchc")
-  player.play(answer(:stripes), until: _ => false)
+  player.play(answer(:stripes))
   expect player.screen().contains("Sweaters  {star} ·") and player.screen().contains("had a hint")
 }
 
@@ -345,7 +345,7 @@ test "h after the first move only says to press r, and costs nothing, as it does
   player.press("r")
   expect not player.advice().contains("press r first")
   player.press("phpc")
-  player.play(answer(:stripes), until: _ => false)
+  player.play(answer(:stripes))
   expect player.screen().contains("Sweaters  ★ ·")
 }
 
@@ -377,11 +377,7 @@ test "each sweater's hints can be eaten in their order, to win the very sweater 
   planned = player.app.forecast().sweater
   expect player.heading() == "Plan: the way up is open"
   player.press("c")
-  for press in bot.play(player.app.game, meal, pace) else panic("no win") {
-    if press is some(action) { player.press(bot.key_for(action)) }
-    player.wait(tick_time * pace)
-  }
-
+  player.play(meal, pace)
   expect player.app.game.phase is :won and player.app.game.new_sweater() == planned
 }
 

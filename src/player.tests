@@ -102,19 +102,35 @@ pub fn Player.preview(edit self) -> List<Text> {
   List.filled_by(20 * width, i => screen.look(area, Spot { column: i % width, row: i / width }))
 }
 
-// Presses the keys of a win that eats these stitches, and stops early if `until` is true.
-pub fn Player.play(edit self, meal: [Size], until: fn(Game) -> Bool) {
-  for press in bot.play(@app.game, meal) else panic("that meal can't win") {
+// Presses the keys of a win that eats these stitches, with `pace` ticks after each, and stops early
+// if `until` is true. A test can watch on the way, by `before_press` or `before_tick`.
+pub fn Player.play(
+  edit self,
+  meal: [Size],
+  pace: Size = bot.ticks_per_press,
+  until: fn(Game) -> Bool = is_won,
+  before_press: fn(edit Player) = look_away,
+  before_tick: fn(edit Player) = look_away,
+) {
+  for press in bot.play(@app.game, meal, pace) else panic("that meal can't win") {
     if until(@app.game) { return }
+    before_press(edit self)
     if press is some(action) { @press(bot.key_for(action)) }
-    @wait(tick_time * bot.ticks_per_press)
+    for _ in 0..pace {
+      before_tick(edit self)
+      @pass(tick_time)
+    }
   }
 }
+
+pub fn is_won(game: Game) -> Bool { game.phase is :won }
+
+pub fn look_away(edit _player: Player) {}
 
 // Returns a player in each of a game's seven phases, in order. All of them have won a star.
 pub fn players_in_every_phase() -> List<Player> {
   var player = Player.new()
-  player.play(answer(:stripes), until: _ => false)
+  player.play(answer(:stripes))
   player.press("r")
   var players: List<Player> = [player]
   player.press("s ")
@@ -126,7 +142,7 @@ pub fn players_in_every_phase() -> List<Player> {
   players.push(player)
   while player.app.game.phase is :swinging(_) { player.wait(tick_time) }
   players.push(player)
-  player.play([], until: _ => false)
+  player.play([])
   players.push(player)
   player.press("ra")
   player.wait(12s)

@@ -30,7 +30,7 @@ test "a held q in mid-flight only asks, and n goes back to the rules and the fli
 
 test "with a star, q asks on the rules card and on a small terminal, until Y quits" {
   var player = Player.new()
-  player.play(answer(:stripes), until: _ => false)
+  player.play(answer(:stripes))
   player.tap("q", pace)
   expect player.screen().contains("HAND-ME-DOWN")
   player.tap("q", pace)

@@ -455,14 +455,15 @@ test "the plan warns of the route from when its chalk opens the way until that's
 
   expect player.advice().starts_with("That opens the way")
   player.press("c")
-  for press in bot.play(pattern.new_game(), answer(pattern)) else panic("no win") {
-    if press is some(action) { player.press(bot.key_for(action)) }
-    if player.app.game.phase is :holding_on { break }
-    var planner = player.after("c")
-    plan.open(planner.app)
-    plan.check(planner.frame(), planner.app)
-    player.wait(tick_time * bot.ticks_per_press)
-  }
+  player.play(
+    answer(pattern),
+    until: game => game.can_ride() and game.yarn.bites() == pattern.par,
+    before_tick: (edit now) => {
+      var planner = now.after("c")
+      plan.open(planner.app)
+      plan.check(planner.frame(), planner.app)
+    },
+  )
 
   expect plan.counted(player.app).is_empty()
 }
@@ -471,14 +472,7 @@ test "the screen shows what holds the grub, all the way from the collar to a win
   pattern = each(Pattern.all)
   var player = Player.new()
   player.press("n".repeat(Int(pattern)))
-  for press in bot.play(pattern.new_game(), answer(pattern)) else panic("no win") {
-    if press is some(action) { player.press(bot.key_for(action)) }
-    for _ in 0..bot.ticks_per_press {
-      check_screen(edit player)
-      player.wait(tick_time)
-    }
-  }
-
+  player.play(answer(pattern), before_tick: check_screen)
   expect player.app.game.phase is :won
 }
 
@@ -536,17 +530,17 @@ test "on any terminal, two stitches that look the same give the same footing" {
   support = each(ColorSupport.all)
   var player = Player.new(), seen = Map<Text, Footing>()
   for pattern in Pattern.all {
-    for press in bot.play(pattern.new_game(), answer(pattern)) else panic("no win") {
-      if player.app.game.phase is not (:waiting | :fleeing(_)) { break }
-      screen = player.on_terminal(support)
-      for (area, spot, footing) in footings(player.app) {
-        look = screen.look(area, spot)
-        expect seen.get_or_insert(look, footing) == footing
-      }
-
-      if press is some(action) { player.press(bot.key_for(action)) }
-      player.wait(tick_time * bot.ticks_per_press)
-    }
+    player.play(
+      answer(pattern),
+      until: game => game.phase is not (:waiting | :fleeing(_)),
+      before_press: (edit now) => {
+        screen = now.on_terminal(support)
+        for (area, spot, footing) in footings(now.app) {
+          look = screen.look(area, spot)
+          expect seen.get_or_insert(look, footing) == footing
+        }
+      },
+    )
 
     player.press("rn")
   }

@@ -91,7 +91,7 @@ test "taking back an unplanned bite leaves enough bites for the marks again" {
 test "bites that were taken back don't count against par" {
   var player = Player.new()
   player.tap("s u u ", pace)
-  player.play([14], until: _ => false)
+  player.play([14])
   screen = player.screen()
   expect screen.contains("It took 1 bite, which is perfect.") and screen.contains("Sweaters  ★ ·")
 }

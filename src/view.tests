@@ -196,7 +196,7 @@ test "a win over par earns ☆ and one at par ★, which a worse win doesn't tak
     ([32, 110][..], "It took 2 bites, and par is 1.", "★ · · · · · ·"),
   ] {
     player.press("r")
-    player.play(meal.map(index => Size(index)), until: _ => false)
+    player.play(meal.map(index => Size(index)))
     screen = player.screen()
     expect screen.contains(verdict) and screen.contains("Sweaters  {badges}")
     expect not screen.contains("Every sweater")
@@ -204,7 +204,7 @@ test "a win over par earns ☆ and one at par ★, which a worse win doesn't tak
 
   // Each sweater is judged by its own par.
   player.press("\r")
-  player.play(answer(:heart), until: _ => false)
+  player.play(answer(:heart))
   expect player.screen().contains("It took 2 bites, which is perfect.")
   expect player.screen().contains("Sweaters  ★ ★ · · · · ·")
 }
@@ -326,7 +326,7 @@ test "every capital acts as its small letter, on every screen" {
 
 test "q after a win shows the rules and keeps the star, and only a second q and y quit" {
   var player = Player.new()
-  player.play(answer(:stripes), until: _ => false)
+  player.play(answer(:stripes))
   player.press("q")
   expect not player.session.has_quit()
   expect player.screen().contains("HAND-ME-DOWN")
