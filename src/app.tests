@@ -1,4 +1,4 @@
-import ./player { Player }
+import ./player { Player, meal_at_par, meal_over_par }
 
 fn App.win_by_eating(edit self, meal: [Size]) {
   var player = Player { ..Player.new(), app: self }
@@ -42,12 +42,12 @@ test "a loss goes on to the same sweater, as good as new" {
 test "a win goes on to the next sweater, and the best star is remembered" {
   var app = resumed()
   for (meal, star) in [
-    ([32, 110][..], Star.hollow),
-    ([32][..], Star.solid),
-    ([32, 110][..], Star.solid),
+    (meal_over_par, Star.hollow),
+    (meal_at_par, Star.solid),
+    (meal_over_par, Star.solid),
   ] {
     app.restart()
-    app.win_by_eating(meal.map(index => Size(index)))
+    app.win_by_eating(meal)
     expect app.stars.get(:stripes) == star
   }
 

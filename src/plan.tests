@@ -1,10 +1,10 @@
 // Plans through the real view. Rows and columns count from 1 here, as they do for a player.
 import colors { ColorSupport }
+import ./bot
 import ./game { tick_time }
 import ./pattern { Pattern, answer }
-import ./player { Player, at, old_area, players_in_every_phase }
-import ./screen { Area }
-import ./bot
+import ./player { Player, at, meal_at_par, meal_over_par, players_in_every_phase }
+import ./screen { Area, old_area }
 
 fn Player.cursor(self) -> Spot? { @app.plan?.cursor }
 
@@ -153,7 +153,7 @@ test "each sweater keeps its chalk through a loss, a win and a change of sweater
   expect player.app.game.phase is :lost(_)
   player.press("\r")
   expect player.marks() == [at(8, 3)]
-  player.play(answer(:stripes))
+  player.play(meal_at_par)
   player.press("\r")
   expect player.app.pattern == :heart and player.marks() == []
   expect player.after("b").marks() == [at(8, 3)]
@@ -178,7 +178,7 @@ test "chalk holds nothing up, and shows beside the grub as it falls past" {
 
 test "chalk and the cursor look like nothing else, on any terminal" {
   support = each(ColorSupport.all)
-  var player = Player.new().after("n".repeat(each(0..Pattern.all.size)) + "sc")
+  var player = Player.on(each(Pattern.all)).after("sc")
   player.chalk(5, 5)
   player.press("dd")
   expect player.screen().count("X") == 1 and player.screen().count("┏") == 1
@@ -205,7 +205,7 @@ test "chalked wool and chalked silk differ in texture, also when loose or under 
 }
 
 test "the plan's heading follows each mark, and the real one ignores them" {
-  var player = Player.new().after("bc")
+  var player = Player.on(:snow).after("c")
   expect player.heading() == "Plan: stuck at row 3 of 20"
   expect player.cursor() == at(9, 1) and player.after("\x1b[A\x1b[D").cursor() == at(9, 1)
   for (row, column, heading) in [
@@ -223,12 +223,12 @@ test "the plan's heading follows each mark, and the real one ignores them" {
   player.wait(5s)
   expect player.heading() == "Stuck at row 3 of 20" and player.screen().contains("Bites ●●●●●● ")
   expect player.marks() == [at(8, 9), at(4, 4), at(3, 1)] and player.app.game.yarn.pulled == 0
-  var unplanned = Player.new().after("b")
+  var unplanned = Player.on(:snow)
   expect player.preview() == unplanned.preview()
 }
 
 test "a chalked stitch that's been eaten counts once" {
-  var player = Player.new().after("nc")
+  var player = Player.on(:heart).after("c")
   player.chalk(9, 1)
   player.chalk(4, 13)
   expect player.heading() == "Plan: the way up is open"
@@ -295,13 +295,13 @@ test "the preview ignores the marks once they outnumber the bites left" {
 }
 
 test "in the plan, >< and its arrows and advice are as they'd be with the grub at the cursor" {
-  var planner = Player.new().after("ncsw"), grub = Player.new().after("ns")
+  var planner = Player.on(:heart).after("csw"), grub = Player.on(:heart).after("s")
   expect planner.preview() == grub.preview() and planner.advice() == grub.advice()
   expect not planner.after(" ").screen().contains("><")
 }
 
 test "h goes round a par answer and chalks nothing, and a win after that earns ☆, even after r" {
-  var player = Player.new().after("bC")
+  var player = Player.on(:snow).after("C")
   for number, spot in [at(8, 9), at(6, 2), at(4, 4), at(3, 1)] {
     player.press("H")
     expect player.cursor() == spot and player.marks().size == number
@@ -320,20 +320,20 @@ test "h goes round a par answer and chalks nothing, and a win after that earns �
 
   // That costs no other sweater its ★.
   player.press("\r")
-  player.play(answer(:stripes))
+  player.play(meal_at_par)
   expect player.screen().contains("Sweaters  ★ · · · · · ☆")
     and not player.screen().contains("hint")
 }
 
 test "chalk costs no ★, and a hint takes none away, but stops a ☆ from becoming one" {
-  (first_meal, star) = each(([32][..], "★"), ([32, 110][..], "☆"))
+  (first_meal, star) = each((meal_at_par, "★"), (meal_over_par, "☆"))
   var player = Player.new().after("c")
   player.chalk(7, 13)
   player.press("c")
-  player.play(first_meal.map(index => Size(index)))
+  player.play(first_meal)
   expect player.screen().contains("Sweaters  {star} ·")
   player.press("rchc")
-  player.play(answer(:stripes))
+  player.play(meal_at_par)
   expect player.screen().contains("Sweaters  {star} ·") and player.screen().contains("had a hint")
 }
 
@@ -345,12 +345,12 @@ test "h after the first move only says to press r, and costs nothing, as it does
   player.press("r")
   expect not player.advice().contains("press r first")
   player.press("phpc")
-  player.play(answer(:stripes))
+  player.play(meal_at_par)
   expect player.screen().contains("Sweaters  ★ ·")
 }
 
 test "the hints start again with the plan, a retry or another sweater, and not with other keys" {
-  planner = Player.new().after("bchhh")
+  planner = Player.on(:snow).after("chhh")
   for (keys, hint) in [
     ("cch", "Hint 1 of 4"),
     ("rh", "Hint 1 of 4"),
@@ -367,7 +367,7 @@ test "the hints start again with the plan, a retry or another sweater, and not w
 test "each sweater's hints can be eaten in their order, to win the very sweater that was planned" {
   set_time_limit(120s)
   (pattern, pace) = (each(Pattern.all), each(bot.ticks_per_press, bot.slowest_pace))
-  var player = Player.new().after("n".repeat(Int(pattern)) + "c"), meal = List<Size>()
+  var player = Player.on(pattern).after("c"), meal = List<Size>()
   for _ in 0..pattern.par {
     player.press("h ")
     cursor = player.cursor() else panic("the plan closed")

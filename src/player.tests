@@ -6,8 +6,8 @@ import ./app { App }
 import ./bot
 import ./cloth { Spot }
 import ./game { Game, tick_time }
-import ./pattern { answer }
-import ./screen { Area, Screen }
+import ./pattern { Pattern }
+import ./screen { Screen, old_area, preview_area }
 import ./view { show }
 
 pub data Player { app: App, session: ui.Session, support: ColorSupport = :true_color }
@@ -18,6 +18,9 @@ pub fn Player.new() -> Player {
   player.press("\r")
   player
 }
+
+// Starts at this sweater, which it gets to by pressing n.
+pub fn Player.on(pattern: Pattern) -> Player { Player.new().after("n".repeat(Int(pattern))) }
 
 pub fn Player.frame(edit self) -> Frame {
   @session.render((edit provider) => with ui.View = edit provider { show(edit @app, @support) })
@@ -78,8 +81,6 @@ pub fn Player.chalk(edit self, row: Int, column: Int) {
   @press("a".repeat(14) + "w".repeat(8) + "d".repeat(column - 1) + "s".repeat(9 - row) + " ")
 }
 
-pub const old_area = Area { left: 5, bottom: 20, width: 15, height: 9, columns: 3, rows: 2 }
-
 fn all_spots() -> List<Spot> { List.filled_by(135, i => at(9 - i / 15, 1 + i % 15)) }
 
 // Returns where chalk shows on the screen, from the top left.
@@ -97,10 +98,16 @@ pub fn Player.heading(edit self) -> Text {
 
 // Returns how each of the preview's stitches looks.
 pub fn Player.preview(edit self) -> List<Text> {
-  (screen, width) = (Screen.of(@frame()), @app.pattern.new_width)
-  area = Area { left: 68 - width, bottom: 20, width, height: 20, columns: 2, rows: 1 }
-  List.filled_by(20 * width, i => screen.look(area, Spot { column: i % width, row: i / width }))
+  (screen, area) = (Screen.of(@frame()), preview_area(@app.pattern))
+  List.filled_by(area.height * area.width, i => {
+    screen.look(area, Spot { column: i % area.width, row: i / area.width })
+  })
 }
+
+// Two ways to win the first sweater, whose par is 1. Both eat row 7, column 13, and the second
+// then eats row 2, column 6.
+pub const meal_at_par: List<Size> = [32]
+pub const meal_over_par: List<Size> = [32, 110]
 
 // Presses the keys of a win that eats these stitches, with `pace` ticks after each, and stops early
 // if `until` is true. A test can watch on the way, by `before_press` or `before_tick`.
@@ -130,7 +137,7 @@ pub fn look_away(edit _player: Player) {}
 // Returns a player in each of a game's seven phases, in order. All of them have won a star.
 pub fn players_in_every_phase() -> List<Player> {
   var player = Player.new()
-  player.play(answer(:stripes))
+  player.play(meal_at_par)
   player.press("r")
   var players: List<Player> = [player]
   player.press("s ")

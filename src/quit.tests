@@ -1,7 +1,6 @@
 // Quits, or is asked and stays, through the real view.
 import random
-import ./pattern { answer }
-import ./player { Player, at, players_in_every_phase }
+import ./player { Player, at, meal_at_par, players_in_every_phase }
 
 const pace = 200ms
 const question = "Quit? Nothing is saved. Press y to quit, or n to stay."
@@ -30,7 +29,7 @@ test "a held q in mid-flight only asks, and n goes back to the rules and the fli
 
 test "with a star, q asks on the rules card and on a small terminal, until Y quits" {
   var player = Player.new()
-  player.play(answer(:stripes))
+  player.play(meal_at_par)
   player.tap("q", pace)
   expect player.screen().contains("HAND-ME-DOWN")
   player.tap("q", pace)

@@ -10,9 +10,9 @@ import ./game { tick_time }
 import ./helpers { knit_by_hand }
 import ./palette { night, shadow }
 import ./pattern { Pattern, answer }
-import ./player { Player, players_in_every_phase }
+import ./player { Player, meal_at_par, players_in_every_phase }
 import ./reach { Reach }
-import ./screen { Area, Screen, Shades, is_gray, silk_of_hue }
+import ./screen { Area, Screen, Shades, is_gray, old_area, preview_area, silk_of_hue }
 
 // Returns how far along the yarn a spot of the old sweater is.
 fn along_yarn(column: Int, row: Int) -> Int {
@@ -54,8 +54,6 @@ fn new_chart(app: App, height: Size, planned: [Size] = []) -> List<Text> {
   List.filled(height - chart.size, " ".repeat(app.pattern.new_width)) + chart
 }
 
-const old_area = Area { left: 5, bottom: 20, width: 15, height: 9, columns: 3, rows: 2 }
-
 fn check_old_sweater(screen: Screen, app: App) {
   expect screen.chart(old_area) == old_chart(app)
 
@@ -76,11 +74,6 @@ fn check_old_sweater(screen: Screen, app: App) {
 // Returns where the grub is shown, if `top_row` is the last that fits below the heading.
 fn grub_up_to(app: App, top_row: Int) -> Spot {
   Spot { column: app.game.grub.spot.column, row: min(app.game.grub.spot.row, top_row) }
-}
-
-fn preview_area(app: App) -> Area {
-  width = app.pattern.new_width
-  Area { left: 68 - width, bottom: 20, width, height: 20, columns: 2, rows: 1 }
 }
 
 // Returns the spot of the stitch that's this far along the new sweater's yarn.
@@ -111,7 +104,7 @@ fn sweater_after(app: App, meal: [Size]) -> Cloth {
 
 // `edible` is where the >< mark should be.
 fn check_preview(screen: Screen, app: App, edible: Int?, planned: [Size] = []) {
-  area = preview_area(app)
+  area = preview_area(app.pattern)
   hidden = if app.game.phase is :climbing | :won {
     some(grub_up_to(app, 19))
   } else {
@@ -152,7 +145,7 @@ fn check_preview(screen: Screen, app: App, edible: Int?, planned: [Size] = []) {
 
 // The grub and its yarn pass over the preview, and hide only the stitches that they're on.
 fn check_swing(screen: Screen, app: App) {
-  area = preview_area(app)
+  area = preview_area(app.pattern)
   shown = screen.chart(area)
   for number, line in new_chart(app, area.height) {
     for column, letter in line.bytes {
@@ -192,7 +185,7 @@ fn check_close_up(screen: Screen, app: App) {
 
   // The grub is in sight, and is in the same place on the map.
   expect grubs == [app.game.grub.spot]
-  expect screen.grubs(preview_area(app)) == [grub_up_to(app, 19)]
+  expect screen.grubs(preview_area(app.pattern)) == [grub_up_to(app, 19)]
 }
 
 fn verdict(app: App, planned: [Size] = []) -> Text {
@@ -253,9 +246,8 @@ fn check_screen(edit player: Player) {
 }
 
 test "whatever is pressed, the screen has the colors that the bites leave" {
-  sweater = each(0..Pattern.all.size)
-  var rng = random.new(sweater), player = Player.new(), most_bites = 0
-  player.press("n".repeat(sweater))
+  pattern = each(Pattern.all)
+  var rng = random.new(Int(pattern)), player = Player.on(pattern), most_bites = 0
   for _ in 0..150 {
     player.press(["a", "d", "d", "w", "s", " ", " ", "\r"][rng.below(8)])
     check_screen(edit player)
@@ -290,10 +282,9 @@ fn BitesByHand.press(edit self, key: Char, app: App) {
 
 test "whatever is eaten and taken back, the screen has the colors that the other bites leave" {
   set_time_limit(120s)
-  sweater = each(0..Pattern.all.size)
-  var rng = random.new(sweater), player = Player.new(), bites = BitesByHand {}
+  pattern = each(Pattern.all)
+  var rng = random.new(Int(pattern)), player = Player.on(pattern), bites = BitesByHand {}
   var taken_back = 0, refusals = Set<Text>()
-  player.press("n".repeat(sweater))
 
   // A dot is a wait. The first bite is the first stitch, which the unraveling soon passes.
   drawn =
@@ -408,10 +399,9 @@ fn PlanByHand.check(self, frame: Frame, app: App) {
 
 test "whatever is chalked, eaten and pulled, the plan shows what eating its marks would make" {
   set_time_limit(120s)
-  sweater = each(0..Pattern.all.size)
-  var rng = random.new(sweater), player = Player.new(), plan = PlanByHand {}
+  pattern = each(Pattern.all)
+  var rng = random.new(Int(pattern)), player = Player.on(pattern), plan = PlanByHand {}
   var was_too_many = false, was_mark_gone = false
-  player.press("n".repeat(sweater))
 
   // Each round has the keys for the plan and then for the flight. The first two use up the bites,
   // and eat a chalked stitch and then an unchalked one.
@@ -445,7 +435,7 @@ test "whatever is chalked, eaten and pulled, the plan shows what eating its mark
 test "the plan warns of the route from when its chalk opens the way until that's all eaten" {
   set_time_limit(120s)
   pattern = each(Pattern.all)
-  var player = Player.new().after("n".repeat(Int(pattern)) + "c"), plan = PlanByHand {}
+  var player = Player.on(pattern).after("c"), plan = PlanByHand {}
   for index in answer(pattern) {
     spot = player.app.game.old_sweater().spot_of(index)
     player.chalk(spot.row + 1, spot.column + 1)
@@ -470,8 +460,7 @@ test "the plan warns of the route from when its chalk opens the way until that's
 
 test "the screen shows what holds the grub, all the way from the collar to a win" {
   pattern = each(Pattern.all)
-  var player = Player.new()
-  player.press("n".repeat(Int(pattern)))
+  var player = Player.on(pattern)
   player.play(answer(pattern), before_tick: check_screen)
   expect player.app.game.phase is :won
 }
@@ -479,7 +468,7 @@ test "the screen shows what holds the grub, all the way from the collar to a win
 test "the close-up follows the grub back down, even with the key held" {
   ticks_per_press = each(bot.ticks_per_press, 1)
   var player = Player.new()
-  player.play(answer(:stripes), until: game => game.phase is :climbing and game.grub.spot.row >= 14)
+  player.play(meal_at_par, until: game => game.phase is :climbing and game.grub.spot.row >= 14)
   for _ in 0..40 {
     player.press("s")
     player.wait(tick_time * ticks_per_press)
@@ -490,13 +479,13 @@ test "the close-up follows the grub back down, even with the key held" {
 }
 
 test "in 16 colors, the preview's rose wool doesn't look like the wine silk beside it" {
-  var player = Player.new()
-  player.press("n")
+  var player = Player.on(:heart)
   (wool, silk) = (Spot { column: 0, row: 7 }, Spot { column: 1, row: 7 })
   sweater = player.app.game.new_sweater()
   expect sweater.color_at(wool) == :rose and sweater.color_at(silk) == :wine
   screen = player.on_terminal(:ansi16)
-  expect screen.look(preview_area(player.app), wool) != screen.look(preview_area(player.app), silk)
+  expect screen.look(preview_area(player.app.pattern), wool)
+    != screen.look(preview_area(player.app.pattern), silk)
 }
 
 type Footing = wool | wool_out_of_reach | silk
@@ -510,7 +499,7 @@ fn footings(app: App) -> List<(Area, Spot, Footing)> {
       spot = Spot { column, row: 19 - number }
       if letter == ' ' or edible_place(app).map(place => new_spot(app, place)) == spot { continue }
       wool: Footing = if reach.footholds.has(spot) { :wool } else { :wool_out_of_reach }
-      found.push((preview_area(app), spot, if letter is 'A'..='Z' { wool } else { :silk }))
+      found.push((preview_area(app.pattern), spot, if letter is 'A'..='Z' { wool } else { :silk }))
     }
   }
 
@@ -548,7 +537,7 @@ test "on any terminal, two stitches that look the same give the same footing" {
 
 test "the grub stays in the close-up when a held key repeats between two ticks" {
   var player = Player.new()
-  player.play(answer(:stripes), until: game => game.phase is :climbing and game.grub.spot.row >= 15)
+  player.play(meal_at_par, until: game => game.phase is :climbing and game.grub.spot.row >= 15)
   player.wait(1s)
   for _ in 0..40 {
     player.press("s")
@@ -572,7 +561,7 @@ test "the sleeves are plain shadow in every phase" {
 fn players_on_every_screen() -> List<Player> {
   players_in_every_phase()
     + ["p", "c", "sqq"].map(keys => Player.new().after(keys))
-    + List.filled_by(Pattern.all.size, sweater => Player.new().after("n".repeat(sweater) + "s"))
+    + Pattern.all.map(pattern => Player.on(pattern).after("s"))
 }
 
 test "on any terminal the sleeves are darker than all the wool, and with no colors they're blank" {
@@ -594,15 +583,14 @@ test "on any terminal the sleeves are darker than all the wool, and with no colo
 
 test "the >< mark has a color that neither the grub nor any stitch has, on any color terminal" {
   support: ColorSupport = each(:ansi16, :ansi256, :true_color)
-  var player = Player.new()
-  player.press("n".repeat(each(0..Pattern.all.size)) + "s")
+  player = Player.on(each(Pattern.all)).after("s")
   mark = new_spot(player.app, edible_place(player.app) else panic("there's nothing to eat"))
   screen = player.on_terminal(support)
-  expect screen.marks_backed_like(preview_area(player.app), mark) == "><"
+  expect screen.marks_backed_like(preview_area(player.app.pattern), mark) == "><"
 }
 
 test "in 16 colors, the heart's rose outline is pale, and its wine middle is dark" {
-  screen = Player.new().after("n").on_terminal(:ansi16)
+  screen = Player.on(:heart).on_terminal(:ansi16)
   (outline, middle) = (Spot { column: 3, row: 4 }, Spot { column: 7, row: 4 })
   expect screen.look(old_area, outline).starts_with("[▓ in numbered(15) on numbered(9)]")
   expect screen.look(old_area, middle).starts_with(`[\ in red on black]`)
@@ -627,12 +615,12 @@ test "in 256 colors, the preview's unknitted teal and navy have different backgr
   sweater = player.app.game.new_sweater()
   expect sweater.color_at(teal) == :teal and sweater.color_at(navy) == :navy
   screen = player.on_terminal(:ansi256)
-  papers = [teal, navy].map(spot => screen.paper(preview_area(player.app), spot))
+  papers = [teal, navy].map(spot => screen.paper(preview_area(player.app.pattern), spot))
   expect papers[0] != papers[1] and not papers.any(paper => is_gray(paper))
 }
 
 test "in 256 colors, all silk has a background of its own hue, and marks that can be seen" {
-  var player = Player.new().after("n".repeat(each(0..Pattern.all.size))), marks = Set<Char>()
+  var player = Player.on(each(Pattern.all)), marks = Set<Char>()
 
   // The ride takes every stitch from the old sweater to the new one.
   player.tap("s".repeat(9), tick_time)
@@ -650,7 +638,7 @@ test "in 256 colors, all silk has a background of its own hue, and marks that ca
 }
 
 test "in 256 colors, no dull wool has the background of a silk" {
-  var player = Player.new().after("n".repeat(each(0..Pattern.all.size)) + "s")
+  var player = Player.on(each(Pattern.all)).after("s")
   screen = player.on_terminal(:ansi256)
   silks = screen.silk_cells(Screen.of(player.frame())).map(cell => cell.paper)
   dull = footings(player.app).filter(((_, _, footing)) => footing is :wool_out_of_reach)

@@ -4,6 +4,7 @@ import extra/tui
 import ./cloth { Spot }
 import ./color { Color }
 import ./palette { Rgb, dye, grub_green, mark_blue, night, shadow, white }
+import ./pattern { Pattern }
 
 data Cell { mark: Char, style: tui.Style }
 
@@ -12,6 +13,15 @@ pub type Screen { rows: List<List<Cell>> }
 // A sweater's part of the screen. `width` and `height` count stitches, of which each takes
 // `columns` by `rows` cells.
 pub data Area { left: Int, bottom: Int, width: Size, height: Size, columns: Size, rows: Size }
+
+// These say where the sweaters should be. They take nothing from src/scene, so that a slip there
+// fails a test.
+pub const old_area = Area { left: 5, bottom: 20, width: 15, height: 9, columns: 3, rows: 2 }
+
+pub fn preview_area(pattern: Pattern) -> Area {
+  width = pattern.new_width
+  Area { left: 68 - width, bottom: 20, width, height: 20, columns: 2, rows: 1 }
+}
 
 pub fn Screen.of(frame: tui.Frame) -> Screen {
   rows = frame.runs().map(runs => {

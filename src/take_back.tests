@@ -1,6 +1,6 @@
 // Takes bites back through the real view. Rows and columns count from 1, as they do for a player.
-import ./player { Player, at, old_area, players_in_every_phase }
-import ./screen { Screen }
+import ./player { Player, at, players_in_every_phase }
+import ./screen { Screen, old_area }
 
 const pace = 200ms
 const no_bite = "No bite to take back."
@@ -67,7 +67,7 @@ test "a grub that hangs above the hole stands on the returned wool at once" {
 }
 
 test "chalk on a returned stitch shows and counts again" {
-  var player = Player.new().after("nc")
+  var player = Player.on(:heart).after("c")
   player.chalk(9, 1)
   player.chalk(4, 13)
   player.tap("cs ", pace)

@@ -1,7 +1,7 @@
 import ./cloth { Spot }
 import ./game { tick_time }
 import ./pattern { Pattern, answer }
-import ./player { Player, players_in_every_phase }
+import ./player { Player, meal_at_par, meal_over_par, players_in_every_phase }
 
 test "the screen shows both sweaters, with wool and silk in different textures" {
   var player = Player.new()
@@ -94,8 +94,7 @@ test "Enter on the loose end swings the grub across, to a close-up that follows 
 
 test "the ride shows the rest unravel and the swing, and ends within 4 s on the last preview" {
   pattern = each(Pattern.all)
-  var player = Player.new()
-  player.press("n".repeat(Int(pattern)))
+  var player = Player.on(pattern)
 
   // With ↓ held, the grub is at the hem before a stitch has gone, which makes the longest ride.
   if each(true, false) {
@@ -134,7 +133,7 @@ test "the advice follows the way up, from the collar to the climb" {
   expect player.advice() == "Without the >< stitch: the way up is open"
   for (until_ride, advice) in [(false, "That can be climbed!"), (true, "Press Enter to ride")] {
     player.press("r")
-    player.play(answer(:stripes), until: game => if until_ride {
+    player.play(meal_at_par, until: game => if until_ride {
       game.can_ride() and game.yarn.bites() == 1
     } else {
       game.yarn.bites() == 1
@@ -149,7 +148,7 @@ test "the advice follows the way up, from the collar to the climb" {
 }
 
 test "the advice says how far up the >< stitch would get the grub" {
-  var player = Player.new().after("ns")
+  var player = Player.on(:heart).after("s")
   expect player.advice() == "Without the >< stitch: stuck at row 10 of 15"
   player.press(" ")
   expect player.screen().contains("Stuck at row 10 of 15")
@@ -191,12 +190,12 @@ test "the rules card and the opening advice offer c" {
 test "a win over par earns ☆ and one at par ★, which a worse win doesn't take away" {
   var player = Player.new()
   for (meal, verdict, badges) in [
-    ([32, 110][..], "It took 2 bites, and par is 1.", "☆ · · · · · ·"),
-    ([32][..], "It took 1 bite, which is perfect.", "★ · · · · · ·"),
-    ([32, 110][..], "It took 2 bites, and par is 1.", "★ · · · · · ·"),
+    (meal_over_par, "It took 2 bites, and par is 1.", "☆ · · · · · ·"),
+    (meal_at_par, "It took 1 bite, which is perfect.", "★ · · · · · ·"),
+    (meal_over_par, "It took 2 bites, and par is 1.", "★ · · · · · ·"),
   ] {
     player.press("r")
-    player.play(meal.map(index => Size(index)))
+    player.play(meal)
     screen = player.screen()
     expect screen.contains(verdict) and screen.contains("Sweaters  {badges}")
     expect not screen.contains("Every sweater")
@@ -286,8 +285,7 @@ test "a slow player can make the first sweater's longest leap, and a third move 
 }
 
 test "a slow player can walk over the gap in the fifth sweater's hem" {
-  var player = Player.new()
-  player.press("nnnn")
+  var player = Player.on(:waves)
   player.tap("sss", 2s)
   expect player.app.game.can_ride()
   player.tap("ddd", 400ms)
@@ -326,7 +324,7 @@ test "every capital acts as its small letter, on every screen" {
 
 test "q after a win shows the rules and keeps the star, and only a second q and y quit" {
   var player = Player.new()
-  player.play(answer(:stripes))
+  player.play(meal_at_par)
   player.press("q")
   expect not player.session.has_quit()
   expect player.screen().contains("HAND-ME-DOWN")
