@@ -1,10 +1,14 @@
 // Plans through the real view. Rows and columns count from 1 here, as they do for a player.
 import colors { ColorSupport }
+import random
+import extra/tui { Frame }
+import ./app { App }
 import ./bot
+import ./by_hand { along_yarn, check_preview, edible_place, verdict }
 import ./game { tick_time }
 import ./pattern { Pattern, answer }
 import ./player { Player, at, meal_at_par, meal_over_par, players_in_every_phase }
-import ./screen { Area, old_area }
+import ./screen { Area, Screen, old_area }
 
 fn Player.cursor(self) -> Spot? { @app.plan?.cursor }
 
@@ -389,4 +393,142 @@ test "a chalked stitch shows its texture even with the grub and the cursor on it
   player.press("c ")
   expect player.cursor() == at(8, 2)
   expect player.cells(5, 8, 11) == "((:" and player.cells(6, 8, 11) == "┗X "
+}
+
+// The plan's rules, followed by hand. `marks` is in the order that they were chalked.
+// `is_refused` means that a mark was refused, and no key has done anything since. Its `column` and
+// `row` count from 0, as a Spot's do.
+type PlanByHand { marks: List<Size> = [], column: Int = 0, row: Int = 8, is_refused: Bool = false }
+
+fn PlanByHand.open(edit self, app: App) {
+  (@column, @row, @is_refused) = (app.game.grub.spot.column, min(app.game.grub.spot.row, 8), false)
+}
+
+fn bites_left(app: App) -> Int { app.pattern.par + 2 - app.game.yarn.bites() }
+
+fn PlanByHand.index(self) -> Size { along_yarn(@column, @row) }
+
+fn PlanByHand.counted(self, app: App) -> List<Size> {
+  @marks.filter(mark => app.game.yarn.has(mark))
+}
+
+fn PlanByHand.could_chalk(self, app: App) -> Bool {
+  app.game.yarn.has(@index()) and not @marks.has(@index()) and @counted(app).size < bites_left(app)
+}
+
+fn PlanByHand.press(edit self, key: Char, app: App) {
+  (index, marked) = (@index(), @marks.size)
+  match key {
+    'a' => @column = max(@column - 1, 0)
+    'd' => @column = min(@column + 1, 14)
+    's' => @row = max(@row - 1, 0)
+    'w' => @row = min(@row + 1, 8)
+    ' ' if @could_chalk(app) => @marks.push(index)
+    ' ' if app.game.yarn.has(index) => @marks.retain(mark => mark != index)
+    else => {}
+  }
+
+  if @index() != index or @marks.size != marked {
+    @is_refused = false
+  } else if key == ' ' and app.game.yarn.has(index) {
+    @is_refused = true
+  }
+}
+
+fn PlanByHand.check(self, frame: Frame, app: App) {
+  (screen, lines) = (Screen.of(frame), frame.text().lines().map(line => copy line))
+  counted = @counted(app)
+  is_too_many = counted.size > bites_left(app)
+  planned = if is_too_many { List<Size>() } else { copy counted }
+  heading = if is_too_many { "too many bites" } else { verdict(app, planned).trim().lower_ascii() }
+  expect lines[0].ends_with(" Plan: {heading}")
+  for row in 0..9 {
+    for column in 0..15 {
+      marks = screen.marks(old_area, Spot { column, row })
+      expect marks.contains("X") == counted.has(along_yarn(column, row))
+      expect marks.chars.any(mark => mark is '┏' | '┗') == ((column, row) == (@column, @row))
+    }
+  }
+
+  if not @could_chalk(app) {
+    expect lines[22].trim()
+      == if @is_refused {
+        "You'd have no bite left for that stitch, so it can't be chalked."
+      } else if is_too_many {
+        "Rub out some chalk: you have more marks than bites."
+      } else if heading == "the way up is open" and not planned.is_empty() {
+        "That opens the way, if you can get to each mark before it unravels."
+      } else {
+        "Time has stopped. Chalk the stitches that you mean to eat."
+      }
+
+    return check_preview(screen, app, none, planned)
+  }
+
+  index = @index()
+  eaten_before = app.game.yarn.stitches[..index].count(stitch => stitch.is_eaten)
+  check_preview(screen, app, index - eaten_before - planned.count(mark => mark < index), planned)
+  outcome = verdict(app, planned + [index]).trim().lower_ascii()
+  expect lines[22].trim() == "Without the >< stitch: {outcome}"
+}
+
+test "whatever is chalked, eaten and pulled, the plan shows what eating its marks would make" {
+  set_time_limit(120s)
+  pattern = each(Pattern.all)
+  var rng = random.new(Int(pattern)), player = Player.on(pattern), plan = PlanByHand {}
+  var was_too_many = false, was_mark_gone = false
+
+  // Each round has the keys for the plan and then for the flight. The first two use up the bites,
+  // and eat a chalked stitch and then an unchalked one.
+  var rounds: List<(Text, Text)> = [(" d".repeat(7), "s "), ("", "rddddddds ")]
+  for _ in 0..12 {
+    keys = List.filled_by(8, _ => ["a", "d", "d", "w", "s", " ", " ", " "][rng.below(8)])
+    rounds.push((keys.join(""), ["s ", "dd", "d ", "ds", "r"][rng.below(5)]))
+  }
+
+  for (plan_keys, flight_keys) in rounds {
+    player.press("c")
+    plan.open(player.app)
+    plan.check(player.frame(), player.app)
+    was_too_many = was_too_many or plan.counted(player.app).size > bites_left(player.app)
+    was_mark_gone = was_mark_gone or plan.counted(player.app).size < plan.marks.size
+    for key in plan_keys.chars {
+      plan.press(key, player.app)
+      player.press("{key}")
+      plan.check(player.frame(), player.app)
+    }
+
+    player.press("c" + flight_keys)
+    player.wait(1s)
+    if player.app.game.phase is :lost(_) { player.press("r") }
+    check_preview(Screen.of(player.frame()), player.app, edible_place(player.app))
+  }
+
+  expect was_too_many and was_mark_gone
+}
+
+test "the plan warns of the route from when its chalk opens the way until that's all eaten" {
+  set_time_limit(120s)
+  pattern = each(Pattern.all)
+  var player = Player.on(pattern).after("c"), plan = PlanByHand {}
+  for index in answer(pattern) {
+    spot = player.app.game.old_sweater().spot_of(index)
+    player.chalk(spot.row + 1, spot.column + 1)
+    plan = PlanByHand { marks: plan.marks + [index], column: spot.column, row: spot.row }
+    plan.check(player.frame(), player.app)
+  }
+
+  expect player.advice().starts_with("That opens the way")
+  player.press("c")
+  player.play(
+    answer(pattern),
+    until: game => game.can_ride() and game.yarn.bites() == pattern.par,
+    before_tick: (edit now) => {
+      var planner = now.after("c")
+      plan.open(planner.app)
+      plan.check(planner.frame(), planner.app)
+    },
+  )
+
+  expect plan.counted(player.app).is_empty()
 }

@@ -2,12 +2,9 @@
 // hand.
 import colors { ColorSupport }
 import random
-import extra/tui { Frame }
 import ./app { App }
 import ./bot
-import ./by_hand {
-  along_yarn, check_preview, check_screen, edible_place, new_chart, new_spot, old_chart, verdict,
-}
+import ./by_hand { check_screen, edible_place, new_chart, new_spot, old_chart }
 import ./cloth { Spot }
 import ./game { tick_time }
 import ./palette { night, shadow }
@@ -29,204 +26,6 @@ test "whatever is pressed, the screen has the colors that the bites leave" {
   }
 
   expect most_bites >= 2
-}
-
-// The rules for u, followed by hand. `refusal` is how the advice should begin.
-type BitesByHand { eaten: List<Int> = [], refusal: Text? = none }
-
-// `app` is as it was before the key.
-fn BitesByHand.press(edit self, key: Char, app: App) {
-  if key != 'u' {
-    @refusal = none
-    spot = app.game.grub.spot
-    if key == ' ' and edible_place(app) is not none {
-      @eaten.push(along_yarn(spot.column, spot.row))
-    }
-  } else if app.game.phase is :fleeing(_) {
-    match @eaten.last() {
-      none => @refusal = "No bite to take back."
-      some(index) if index < app.game.yarn.pulled => @refusal = "It's too late"
-      some(_) => _ = @eaten.pop()
-    }
-  }
-}
-
-test "whatever is eaten and taken back, the screen has the colors that the other bites leave" {
-  set_time_limit(120s)
-  pattern = each(Pattern.all)
-  var rng = random.new(Int(pattern)), player = Player.on(pattern), bites = BitesByHand {}
-  var taken_back = 0, refusals = Set<Text>()
-
-  // A dot is a wait. The first bite is the first stitch, which the unraveling soon passes.
-  drawn =
-    List.filled_by(200, _ => ["a", "a", "d", "w", "s", " ", " ", "u", "u", "."][rng.below(10)])
-  for key in ("d".repeat(14) + "s ..u" + drawn.join("")).chars {
-    before = player.app.game
-    if key == '.' {
-      player.wait(400ms)
-    } else {
-      bites.press(key, player.app)
-      player.press("{key}")
-    }
-
-    game = player.app.game
-    for index, stitch in game.yarn.stitches { expect stitch.is_eaten == bites.eaten.has(index) }
-    if key == 'u' {
-      expect game.grub.spot == before.grub.spot and game.phase == before.phase
-    }
-
-    if game.yarn.bites() < before.yarn.bites() { taken_back += 1 }
-    check_screen(edit player)
-    expect (player.app.refusal is none) == (bites.refusal is none)
-    if bites.refusal is some(refusal) and game.phase is :fleeing(_) {
-      expect player.advice().starts_with(refusal)
-      refusals.add(refusal)
-    }
-
-    if game.phase is :lost(_) or (game.yarn.pulled > 1 and rng.below(20) == 0) {
-      player.press("r")
-      bites = BitesByHand {}
-    }
-  }
-
-  expect taken_back >= 2 and refusals.size == 2
-}
-
-// The plan's rules, followed by hand. `marks` is in the order that they were chalked.
-// `is_refused` means that a mark was refused, and no key has done anything since.
-type PlanByHand { marks: List<Size> = [], column: Int = 0, row: Int = 8, is_refused: Bool = false }
-
-fn PlanByHand.open(edit self, app: App) {
-  (@column, @row, @is_refused) = (app.game.grub.spot.column, min(app.game.grub.spot.row, 8), false)
-}
-
-fn bites_left(app: App) -> Int { app.pattern.par + 2 - app.game.yarn.bites() }
-
-fn PlanByHand.index(self) -> Size { along_yarn(@column, @row) }
-
-fn PlanByHand.counted(self, app: App) -> List<Size> {
-  @marks.filter(mark => app.game.yarn.has(mark))
-}
-
-fn PlanByHand.could_chalk(self, app: App) -> Bool {
-  app.game.yarn.has(@index()) and not @marks.has(@index()) and @counted(app).size < bites_left(app)
-}
-
-fn PlanByHand.press(edit self, key: Char, app: App) {
-  (index, marked) = (@index(), @marks.size)
-  match key {
-    'a' => @column = max(@column - 1, 0)
-    'd' => @column = min(@column + 1, 14)
-    's' => @row = max(@row - 1, 0)
-    'w' => @row = min(@row + 1, 8)
-    ' ' if @could_chalk(app) => @marks.push(index)
-    ' ' if app.game.yarn.has(index) => @marks.retain(mark => mark != index)
-    else => {}
-  }
-
-  if @index() != index or @marks.size != marked {
-    @is_refused = false
-  } else if key == ' ' and app.game.yarn.has(index) {
-    @is_refused = true
-  }
-}
-
-fn PlanByHand.check(self, frame: Frame, app: App) {
-  (screen, lines) = (Screen.of(frame), frame.text().lines().map(line => copy line))
-  counted = @counted(app)
-  is_too_many = counted.size > bites_left(app)
-  planned = if is_too_many { List<Size>() } else { copy counted }
-  heading = if is_too_many { "too many bites" } else { verdict(app, planned).trim().lower_ascii() }
-  expect lines[0].ends_with(" Plan: {heading}")
-  for row in 0..9 {
-    for column in 0..15 {
-      marks = screen.marks(old_area, Spot { column, row })
-      expect marks.contains("X") == counted.has(along_yarn(column, row))
-      expect marks.chars.any(mark => mark is '┏' | '┗') == ((column, row) == (@column, @row))
-    }
-  }
-
-  if not @could_chalk(app) {
-    expect lines[22].trim()
-      == if @is_refused {
-        "You'd have no bite left for that stitch, so it can't be chalked."
-      } else if is_too_many {
-        "Rub out some chalk: you have more marks than bites."
-      } else if heading == "the way up is open" and not planned.is_empty() {
-        "That opens the way, if you can get to each mark before it unravels."
-      } else {
-        "Time has stopped. Chalk the stitches that you mean to eat."
-      }
-
-    return check_preview(screen, app, none, planned)
-  }
-
-  index = @index()
-  eaten_before = app.game.yarn.stitches[..index].count(stitch => stitch.is_eaten)
-  check_preview(screen, app, index - eaten_before - planned.count(mark => mark < index), planned)
-  outcome = verdict(app, planned + [index]).trim().lower_ascii()
-  expect lines[22].trim() == "Without the >< stitch: {outcome}"
-}
-
-test "whatever is chalked, eaten and pulled, the plan shows what eating its marks would make" {
-  set_time_limit(120s)
-  pattern = each(Pattern.all)
-  var rng = random.new(Int(pattern)), player = Player.on(pattern), plan = PlanByHand {}
-  var was_too_many = false, was_mark_gone = false
-
-  // Each round has the keys for the plan and then for the flight. The first two use up the bites,
-  // and eat a chalked stitch and then an unchalked one.
-  var rounds: List<(Text, Text)> = [(" d".repeat(7), "s "), ("", "rddddddds ")]
-  for _ in 0..12 {
-    keys = List.filled_by(8, _ => ["a", "d", "d", "w", "s", " ", " ", " "][rng.below(8)])
-    rounds.push((keys.join(""), ["s ", "dd", "d ", "ds", "r"][rng.below(5)]))
-  }
-
-  for (plan_keys, flight_keys) in rounds {
-    player.press("c")
-    plan.open(player.app)
-    plan.check(player.frame(), player.app)
-    was_too_many = was_too_many or plan.counted(player.app).size > bites_left(player.app)
-    was_mark_gone = was_mark_gone or plan.counted(player.app).size < plan.marks.size
-    for key in plan_keys.chars {
-      plan.press(key, player.app)
-      player.press("{key}")
-      plan.check(player.frame(), player.app)
-    }
-
-    player.press("c" + flight_keys)
-    player.wait(1s)
-    if player.app.game.phase is :lost(_) { player.press("r") }
-    check_preview(Screen.of(player.frame()), player.app, edible_place(player.app))
-  }
-
-  expect was_too_many and was_mark_gone
-}
-
-test "the plan warns of the route from when its chalk opens the way until that's all eaten" {
-  set_time_limit(120s)
-  pattern = each(Pattern.all)
-  var player = Player.on(pattern).after("c"), plan = PlanByHand {}
-  for index in answer(pattern) {
-    spot = player.app.game.old_sweater().spot_of(index)
-    player.chalk(spot.row + 1, spot.column + 1)
-    plan = PlanByHand { marks: plan.marks + [index], column: spot.column, row: spot.row }
-    plan.check(player.frame(), player.app)
-  }
-
-  expect player.advice().starts_with("That opens the way")
-  player.press("c")
-  player.play(
-    answer(pattern),
-    until: game => game.can_ride() and game.yarn.bites() == pattern.par,
-    before_tick: (edit now) => {
-      var planner = now.after("c")
-      plan.open(planner.app)
-      plan.check(planner.frame(), planner.app)
-    },
-  )
-
-  expect plan.counted(player.app).is_empty()
 }
 
 test "the screen shows what holds the grub, all the way from the collar to a win" {

@@ -1,4 +1,8 @@
 // Takes bites back through the real view. Rows and columns count from 1, as they do for a player.
+import random
+import ./app { App }
+import ./by_hand { along_yarn, check_screen, edible_place }
+import ./pattern { Pattern }
 import ./player { Player, at, players_in_every_phase }
 import ./screen { Screen, old_area }
 
@@ -205,4 +209,65 @@ test "a full grub with no way up isn't offered u once it's too late" {
   }
 
   expect player.advice() == "You're full, and there's still no way up. Press r to try again."
+}
+
+// The rules for u, followed by hand. `refusal` is how the advice should begin.
+type BitesByHand { eaten: List<Int> = [], refusal: Text? = none }
+
+// `app` is as it was before the key.
+fn BitesByHand.press(edit self, key: Char, app: App) {
+  if key != 'u' {
+    @refusal = none
+    spot = app.game.grub.spot
+    if key == ' ' and edible_place(app) is not none {
+      @eaten.push(along_yarn(spot.column, spot.row))
+    }
+  } else if app.game.phase is :fleeing(_) {
+    match @eaten.last() {
+      none => @refusal = "No bite to take back."
+      some(index) if index < app.game.yarn.pulled => @refusal = "It's too late"
+      some(_) => _ = @eaten.pop()
+    }
+  }
+}
+
+test "whatever is eaten and taken back, the screen has the colors that the other bites leave" {
+  set_time_limit(120s)
+  pattern = each(Pattern.all)
+  var rng = random.new(Int(pattern)), player = Player.on(pattern), bites = BitesByHand {}
+  var taken_back = 0, refusals = Set<Text>()
+
+  // A dot is a wait. The first bite is the first stitch, which the unraveling soon passes.
+  drawn =
+    List.filled_by(200, _ => ["a", "a", "d", "w", "s", " ", " ", "u", "u", "."][rng.below(10)])
+  for key in ("d".repeat(14) + "s ..u" + drawn.join("")).chars {
+    before = player.app.game
+    if key == '.' {
+      player.wait(400ms)
+    } else {
+      bites.press(key, player.app)
+      player.press("{key}")
+    }
+
+    game = player.app.game
+    for index, stitch in game.yarn.stitches { expect stitch.is_eaten == bites.eaten.has(index) }
+    if key == 'u' {
+      expect game.grub.spot == before.grub.spot and game.phase == before.phase
+    }
+
+    if game.yarn.bites() < before.yarn.bites() { taken_back += 1 }
+    check_screen(edit player)
+    expect (player.app.refusal is none) == (bites.refusal is none)
+    if bites.refusal is some(refusal) and game.phase is :fleeing(_) {
+      expect player.advice().starts_with(refusal)
+      refusals.add(refusal)
+    }
+
+    if game.phase is :lost(_) or (game.yarn.pulled > 1 and rng.below(20) == 0) {
+      player.press("r")
+      bites = BitesByHand {}
+    }
+  }
+
+  expect taken_back >= 2 and refusals.size == 2
 }
