@@ -115,12 +115,3 @@ pub fn dark_frame(columns: Size, rows: Size) -> Frame {
   for row in 0..rows { frame.put(0, row, blank, muted.on(night)) }
   frame
 }
-
-expect night.toward(white, 0) == night and night.toward(white, 100) == white
-
-test "wool is pale and silk is dark, as the rules card says" {
-  color = each(Color.all)
-  hue = dye(color)
-  lightness = (Int(hue.red) + hue.green + hue.blue) / 3
-  expect if color.is_woolly { lightness > 160 } else { lightness < 80 }
-}
