@@ -1,16 +1,12 @@
 // Plans through the real view. Rows and columns count from 1 here, as they do for a player.
-import colors { ColorSupport }
 import random
 import extra/tui { Frame }
 import ./app { App }
-import ./bot
 import ./by_hand { along_yarn, check_preview, edible_place, verdict }
 import ./game { tick_time }
 import ./pattern { Pattern, answer }
-import ./player { Player, at, meal_at_par, meal_over_par, players_in_every_phase }
-import ./screen { Area, Screen, old_area }
-
-fn Player.cursor(self) -> Spot? { @app.plan?.cursor }
+import ./player { Player, at, players_in_every_phase }
+import ./screen { Screen, old_area }
 
 test "c opens the plan only before the first move or in the flight, and not under a card" {
   for player in players_in_every_phase() {
@@ -108,106 +104,6 @@ test "however often and long I plan, the game goes on from the very moment that 
   expect planner.app.game.yarn.pulled == 1
 }
 
-test "Space chalks a stitch or rubs it out, and refuses more marks than there are bites left" {
-  var player = Player.new().after("c")
-  for column in 1..=4 { player.chalk(9, column) }
-  expect player.marks() == [at(9, 1), at(9, 2), at(9, 3)]
-  expect player.advice().contains("no bite left")
-  expect not player.after("a").screen().contains("no bite left")
-  player.press("a d ")
-  expect player.marks() == [at(9, 1), at(9, 2), at(9, 4)]
-  expect player.app.game == Pattern.stripes.new_game()
-
-  // A real bite leaves one fewer for the plan.
-  player = Player.new().after("s c")
-  for column in 1..=3 { player.chalk(5, column) }
-  expect player.marks() == [at(5, 1), at(5, 2)] and player.advice().contains("no bite left")
-}
-
-test "chalk on an eaten or a pulled stitch is out of play until the next attempt" {
-  var player = Player.new().after("c")
-  for column in [1, 15] { player.chalk(9, column) }
-  player.press("cs ")
-  player.wait(1s)
-  player.press("c")
-  expect player.marks() == []
-
-  // Space ignores the gaps, and their marks take up none of the two bites that are left.
-  for column in [1, 15] { player.chalk(9, column) }
-  for column in [1, 2] { player.chalk(5, column) }
-  expect player.marks() == [at(5, 1), at(5, 2)]
-  expect player.after("r").marks() == [at(9, 1), at(9, 15), at(5, 1), at(5, 2)]
-}
-
-test "Backspace rubs out all of this sweater's chalk and no other's, and only in the plan" {
-  backspace = each("\x7f", "\x08")
-  var player = Player.new().after("c ndd d b")
-  player.chalk(5, 5)
-  player.press("c" + backspace)
-  expect player.marks() == [at(9, 1), at(5, 5)]
-  player.press("s c" + backspace + "r")
-  expect player.marks() == [] and player.after("n").marks() == [at(9, 3), at(9, 4)]
-}
-
-test "each sweater keeps its chalk through a loss, a win and a change of sweater" {
-  var player = Player.new().after("c")
-  player.chalk(8, 3)
-  player.press("ca")
-  player.wait(12s)
-  expect player.app.game.phase is :lost(_)
-  player.press("\r")
-  expect player.marks() == [at(8, 3)]
-  player.play(meal_at_par)
-  player.press("\r")
-  expect player.app.pattern == :heart and player.marks() == []
-  expect player.after("b").marks() == [at(8, 3)]
-}
-
-test "chalk holds nothing up, and shows beside the grub as it falls past" {
-  var chalked = Player.new().after("c"), plain = Player.new()
-  for row in [8, 7, 6] { chalked.chalk(row, 1) }
-  chalked.press("c")
-  for key in "ss".chars {
-    chalked.press("{key}")
-    plain.press("{key}")
-    for _ in 0..20 {
-      chalked.wait(tick_time)
-      plain.wait(tick_time)
-      expect chalked.app.game == plain.app.game and chalked.marks().size == 3
-    }
-  }
-
-  expect chalked.app.game.grub.spot == at(6, 1)
-}
-
-test "chalk and the cursor look like nothing else, on any terminal" {
-  support = each(ColorSupport.all)
-  var player = Player.on(each(Pattern.all)).after("sc")
-  player.chalk(5, 5)
-  player.press("dd")
-  expect player.screen().count("X") == 1 and player.screen().count("┏") == 1
-  screen = player.on_terminal(support)
-  expect screen.marks(old_area, at(5, 5)).contains("X")
-  expect screen.marks(old_area, at(5, 7)).starts_with("┏")
-  if support is :ansi16 | :ansi256 | :true_color {
-    middle_cells = Area { ..old_area, left: old_area.left + 1 }
-    expect screen.marks_backed_like(middle_cells, at(5, 5)) == "X"
-    expect screen.marks_backed_like(old_area, at(5, 7)) == "┏┓┗┛"
-  }
-}
-
-test "chalked wool and chalked silk differ in texture, also when loose or under the cursor" {
-  var player = Player.new().after("c")
-  for column in [1, 2] { player.chalk(8, column) }
-  expect player.cells(5, 5, 11) == "▓X▓┏X┓" and player.cells(6, 5, 11) == "▒▓▒┗v┛"
-  player.press("a")
-  expect player.cells(5, 5, 11) == `┏X┓\X/` and player.cells(6, 5, 11) == "┗▓┛ v "
-  player.press("c")
-  player.tap("sss", 1s)
-  while player.app.game.yarn.pulled < 15 { player.wait(tick_time) }
-  expect player.cells(5, 5, 11) == "≈X≈≈X≈" and player.cells(6, 5, 11) == "≈▒≈ ≈ "
-}
-
 test "the plan's heading follows each mark, and the real one ignores them" {
   var player = Player.on(:snow).after("c")
   expect player.heading() == "Plan: stuck at row 3 of 20"
@@ -302,97 +198,6 @@ test "in the plan, >< and its arrows and advice are as they'd be with the grub a
   var planner = Player.on(:heart).after("csw"), grub = Player.on(:heart).after("s")
   expect planner.preview() == grub.preview() and planner.advice() == grub.advice()
   expect not planner.after(" ").screen().contains("><")
-}
-
-test "h goes round a par answer and chalks nothing, and a win after that earns ☆, even after r" {
-  var player = Player.on(:snow).after("C")
-  for number, spot in [at(8, 9), at(6, 2), at(4, 4), at(3, 1)] {
-    player.press("H")
-    expect player.cursor() == spot and player.marks().size == number
-    expect player.advice().starts_with("Hint {number + 1} of 4   Without the >< stitch: ")
-    player.press(" ")
-    expect player.advice() == "Hint {number + 1} of 4"
-  }
-
-  expect player.heading() == "Plan: the way up is open"
-  player.press("h")
-  expect player.advice() == "Hint 1 of 4" and player.cursor() == at(8, 9)
-  player.press("csr")
-  player.play(answer(:snow))
-  screen = player.screen()
-  expect screen.contains("Sweaters  · · · · · · ☆") and screen.contains("You had a hint")
-
-  // That costs no other sweater its ★.
-  player.press("\r")
-  player.play(meal_at_par)
-  expect player.screen().contains("Sweaters  ★ · · · · · ☆")
-    and not player.screen().contains("hint")
-}
-
-test "chalk costs no ★, and a hint takes none away, but stops a ☆ from becoming one" {
-  (first_meal, star) = each((meal_at_par, "★"), (meal_over_par, "☆"))
-  var player = Player.new().after("c")
-  player.chalk(7, 13)
-  player.press("c")
-  player.play(first_meal)
-  expect player.screen().contains("Sweaters  {star} ·")
-  player.press("rchc")
-  player.play(meal_at_par)
-  expect player.screen().contains("Sweaters  {star} ·") and player.screen().contains("had a hint")
-}
-
-test "h after the first move only says to press r, and costs nothing, as it does outside the plan" {
-  var player = Player.new().after("hdhc")
-  cursor = player.cursor()
-  player.press("h")
-  expect player.cursor() == cursor and player.advice().contains("press r first")
-  player.press("r")
-  expect not player.advice().contains("press r first")
-  player.press("phpc")
-  player.play(meal_at_par)
-  expect player.screen().contains("Sweaters  ★ ·")
-}
-
-test "the hints start again with the plan, a retry or another sweater, and not with other keys" {
-  planner = Player.on(:snow).after("chhh")
-  for (keys, hint) in [
-    ("cch", "Hint 1 of 4"),
-    ("rh", "Hint 1 of 4"),
-    ("nh", "Hint 1 of 1"),
-    ("a \x7fpph", "Hint 4 of 4"),
-  ] {
-    var player = planner.after(keys)
-    expect player.advice().starts_with(hint)
-  }
-
-  expect not planner.after("n").screen().contains("Hint")
-}
-
-test "each sweater's hints can be eaten in their order, to win the very sweater that was planned" {
-  set_time_limit(120s)
-  (pattern, pace) = (each(Pattern.all), each(bot.ticks_per_press, bot.slowest_pace))
-  var player = Player.on(pattern).after("c"), meal = List<Size>()
-  for _ in 0..pattern.par {
-    player.press("h ")
-    cursor = player.cursor() else panic("the plan closed")
-    meal.push(player.app.game.old_sweater().index_at(cursor) else panic("that's no stitch"))
-  }
-
-  planned = player.app.forecast().sweater
-  expect player.heading() == "Plan: the way up is open"
-  player.press("c")
-  player.play(meal, pace)
-  expect player.app.game.phase is :won and player.app.game.new_sweater() == planned
-}
-
-test "a chalked stitch shows its texture even with the grub and the cursor on it" {
-  var player = Player.new().after("sc ")
-  expect player.cells(3, 5, 8) == "┏X▓" and player.cells(4, 5, 8) == ":))"
-  player.press("cds")
-  player.wait(tick_time)
-  player.press("c ")
-  expect player.cursor() == at(8, 2)
-  expect player.cells(5, 8, 11) == "((:" and player.cells(6, 8, 11) == "┗X "
 }
 
 // The plan's rules, followed by hand. `marks` is in the order that they were chalked.

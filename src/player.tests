@@ -76,6 +76,8 @@ pub fn Player.cells(edit self, row: Size, from: Size, to: Size) -> Text {
 // Rows and columns count from 1 here, as they do for a player.
 pub fn at(row: Int, column: Int) -> Spot { Spot { column: column - 1, row: row - 1 } }
 
+pub fn Player.cursor(self) -> Spot? { @app.plan?.cursor }
+
 // Moves the cursor to a spot, and presses Space.
 pub fn Player.chalk(edit self, row: Int, column: Int) {
   @press("a".repeat(14) + "w".repeat(8) + "d".repeat(column - 1) + "s".repeat(9 - row) + " ")
