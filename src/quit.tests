@@ -10,6 +10,7 @@ fn Player.is_asked(edit self) -> Bool { not @session.has_quit() and @screen().co
 test "a held q in mid-flight only asks, and n goes back to the rules and the flight" {
   var player = Player.new()
   player.tap("s", pace)
+  expect player.after("q").app.is_paused and player.after("qqy").session.has_quit()
   for _ in 0..30 {
     player.press("q")
     player.pass(30ms)
@@ -43,6 +44,31 @@ test "with a star, q asks on the rules card and on a small terminal, until Y qui
   expect player.is_asked()
   player.session.resize((80, 24))
   expect player.is_asked() and player.after("Y").session.has_quit()
+}
+
+test "q after a win shows the rules and keeps the star, and only a second q and y quit" {
+  var player = Player.new()
+  player.play(meal_at_par)
+  player.press("q")
+  expect not player.session.has_quit()
+  expect player.screen().contains("HAND-ME-DOWN")
+  player.press("\r")
+  expect player.screen().contains("Sweaters  ★ · ·")
+  expect not player.after("qy").session.has_quit() and player.after("qqy").session.has_quit()
+}
+
+test "no one key quits while the sweaters are in sight, and q and y on the rules card always do" {
+  set_time_limit(120s)
+  for player in players_in_every_phase() {
+    quitting = List
+      .filled_by(95, code => Char(u8(32 + code)))
+      .filter(key => { player.after("{key}").session.has_quit() })
+
+    expect quitting == []
+    var paused = player.after("q")
+    expect paused.screen().contains("HAND-ME-DOWN") and paused.after("qy").session.has_quit()
+    expect paused.after("\r").app == player.app
+  }
 }
 
 type Step = press(Text) | pass(Duration) | resize(Int, Int)

@@ -220,14 +220,6 @@ test "p, ? and Esc pause and show the rules" {
   expect not player.screen().contains("HAND-ME-DOWN") and player.app.game.yarn.pulled == 1
 }
 
-test "q only pauses an attempt, and then asks whether to quit" {
-  var player = Player.new()
-  player.press("aq")
-  expect player.app.is_paused and not player.session.has_quit()
-  player.press("q")
-  expect not player.session.has_quit() and player.after("y").session.has_quit()
-}
-
 test "n and b change the sweater, but not during an attempt, and r starts again" {
   var player = Player.new()
   player.press("nnb")
@@ -319,31 +311,6 @@ test "every capital acts as its small letter, on every screen" {
 
       expect differing == []
     }
-  }
-}
-
-test "q after a win shows the rules and keeps the star, and only a second q and y quit" {
-  var player = Player.new()
-  player.play(meal_at_par)
-  player.press("q")
-  expect not player.session.has_quit()
-  expect player.screen().contains("HAND-ME-DOWN")
-  player.press("\r")
-  expect player.screen().contains("Sweaters  ★ · ·")
-  expect not player.after("qy").session.has_quit() and player.after("qqy").session.has_quit()
-}
-
-test "no one key quits while the sweaters are in sight, and q and y on the rules card always do" {
-  set_time_limit(120s)
-  for player in players_in_every_phase() {
-    quitting = List
-      .filled_by(95, code => Char(u8(32 + code)))
-      .filter(key => { player.after("{key}").session.has_quit() })
-
-    expect quitting == []
-    var paused = player.after("q")
-    expect paused.screen().contains("HAND-ME-DOWN") and paused.after("qy").session.has_quit()
-    expect paused.after("\r").app == player.app
   }
 }
 
