@@ -40,6 +40,14 @@ test "chalk costs no ★, and a hint takes none away, but stops a ☆ from becom
   expect player.screen().contains("Sweaters  {star} ·") and player.screen().contains("had a hint")
 }
 
+test "after a hint, the card of a win over par gives both the bites and the hint" {
+  var player = Player.new()
+  player.tap("chc", 200ms)
+  player.play(meal_over_par)
+  expect player.screen().contains("It took 2 bites, and par is 1.")
+  expect player.screen().contains("You had a hint, so this win earns ☆.")
+}
+
 test "h after the first move only says to press r, and costs nothing, as it does outside the plan" {
   var player = Player.new().after("hdhc")
   cursor = player.cursor()

@@ -22,7 +22,12 @@ fn screen_after(keys: [(Duration, Str)]) -> tui.Frame {
     Stdin.after(time, key)
   }
 
-  Stdin.after(time + 200ms, "\x03")
+  screen_at(time + 200ms)
+}
+
+// Runs main for this long, and returns the last that it showed.
+fn screen_at(time: Duration) -> tui.Frame {
+  Stdin.after(time, "\x03")
   Stdout.out.clear()
   expect main() == 130
   var pane = tui.Pane.new(80, 24, 0)
@@ -54,32 +59,50 @@ test "under the question, Y quits and so does Ctrl-C, and the terminal is put ba
   expect Stdout.out.contains("Quit? Nothing is saved.")
 }
 
+// Types Enter at `start`, and a second later the keys of a win. Returns when those are over.
+fn type_a_win(pattern: Pattern, start: Duration, pace: Size) -> Duration {
+  Stdin.after(start, "\r")
+  var time = start + 1s
+
+  // The first key starts the ticks, and the rest are kept clear of them.
+  presses = bot.play(pattern.new_game(), answer(pattern), pace) else panic("no win")
+  for number, press in presses {
+    if press is some(action) {
+      Stdin.after(if number == 0 { time } else { time + 10ms }, bot.key_for(action))
+    }
+
+    time += tick_time * pace
+  }
+
+  time
+}
+
 test "all the sweaters can be played through from the keyboard" {
   run_as_written()
   set_time_limit(120s)
   pace = each(bot.ticks_per_press, bot.slowest_pace)
   var time = 1s
-  for pattern in Pattern.all {
-    Stdin.after(time, "\r")
-    time += 1s
-
-    // The first key starts the ticks, and the rest are kept clear of them.
-    presses = bot.play(pattern.new_game(), answer(pattern), pace) else panic("no win")
-    for number, press in presses {
-      if press is some(action) {
-        Stdin.after(if number == 0 { time } else { time + 10ms }, bot.key_for(action))
-      }
-
-      time += tick_time * pace
-    }
-
-    time += 1s
-  }
+  for pattern in Pattern.all { time = type_a_win(pattern, time, pace) + 1s }
 
   Stdin.after(time, "qqy")
   expect main() == 0
   expect Stdout.out.contains("Every sweater is handed down!")
     and Stdout.out.contains("★ ★ ★ ★ ★ ★ ★")
+}
+
+// A Player draws whenever it's asked to, so only main shows that the game redraws by itself.
+test "after a win, the moth beats its wings every 0.3 s with no key pressed" {
+  run_as_written()
+  set_time_limit(120s)
+  var wings = ""
+  for tenths in 0..10 {
+    won_at = type_a_win(:stripes, 1s, bot.ticks_per_press)
+    shown = screen_at(won_at + 25ms + 100ms * tenths).text()
+    if shown.contains(`.--.  \ /  .--.`) { wings.add("^") }
+    if shown.contains("_..--(:)--.._") { wings.add("v") }
+  }
+
+  expect wings.size == 10 and "^^^vvv".repeat(3).contains(wings)
 }
 
 test "a terminal with 16 colors gets the yarn's own colors for those" {
@@ -133,6 +156,20 @@ test "Esc and any other key do the same close together as they do far apart" {
       expect screen_after([(200ms - gap, escape), (gap, key)]).text() == far_apart
     }
   }
+}
+
+test "Esc and a [ or an O that begin no code close the plan, and take the question away" {
+  run_as_written()
+  both = escape + each("[", "O")
+  var keys: List<(Duration, Str)> = [(1s, "\r"), (200ms, "c")]
+  expect screen_after(keys).text().contains("Plan:")
+  keys.push((200ms, both))
+  closed = screen_after(keys).text()
+  expect not closed.contains("Plan:") and not closed.contains("HAND-ME-DOWN")
+  keys += [(200ms, "\x1b[B"), (200ms, "q"), (200ms, "q")]
+  expect screen_after(keys).text().contains("Quit?")
+  stayed = screen_after(keys + [(200ms, both)]).text()
+  expect not stayed.contains("Quit?") and stayed.contains("HAND-ME-DOWN")
 }
 
 test "Ctrl-C quits right behind an Esc" {

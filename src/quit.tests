@@ -46,6 +46,23 @@ test "with a star, q asks on the rules card and on a small terminal, until Y qui
   expect player.is_asked() and player.after("Y").session.has_quit()
 }
 
+test "a narrow terminal wraps the request and the question, and staying resumes the flight" {
+  var player = Player.new()
+  player.tap("s", pace)
+  player.session.resize((30, 10))
+  request = player.screen().trim().lines().map(line => copy line)
+  expect request.size == 3
+  expect request.join(" ") == "Please make the terminal at least 80 by 24, or press q to quit."
+  player.tap("q", pace)
+  asked = player.screen().trim().lines().map(line => copy line)
+  expect asked.size == 2 and asked.join(" ") == question
+  player.session.resize((80, 24))
+  player.press("n")
+  expect not player.is_asked() and not player.screen().contains("HAND-ME-DOWN")
+  player.wait(1s)
+  expect player.app.game.yarn.pulled == 1
+}
+
 test "q after a win shows the rules and keeps the star, and only a second q and y quit" {
   var player = Player.new()
   player.play(meal_at_par)

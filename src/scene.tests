@@ -55,3 +55,29 @@ test "the grub stays in the close-up when a held key repeats between two ticks" 
 
   expect player.app.game.grub.spot.row == 1
 }
+
+test "the yarn runs from the next stitch to be pulled to the row that's being knitted" {
+  var player = Player.new()
+  expect player.cells(2, 47, 56) == " ╭~~~~~~╮" and player.cells(20, 55, 60) == "╰~~~~"
+  for row in 3..20 { expect player.cells(row, 55, 56) == "│" }
+  player.tap("s", 6800ms)
+  expect player.app.game.yarn.pulled == 8
+  expect player.cells(2, 23, 56) == " ╭{"~".repeat(30)}╮" and player.cells(19, 55, 60) == "╰~~~~"
+  for row in 3..19 { expect player.cells(row, 55, 56) == "│" }
+  expect player.cells(20, 55, 60).is_blank()
+}
+
+test "after a climb that's quicker than the close-up, that goes on gliding to the collar" {
+  var player = Player.on(:snow)
+  player.play(answer(:snow), until: game => game.phase is :climbing)
+  for leap in ["w", "wa", "awaa", "wdd", "w", "waa", "wdd", "waa", "w"] {
+    player.press(leap)
+    player.wait(150ms)
+  }
+
+  expect player.app.game.phase is :won
+  at_the_win = player.app.camera.scroll
+  player.wait(1s)
+  expect at_the_win < player.app.camera.scroll
+  check_screen(edit player)
+}

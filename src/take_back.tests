@@ -211,6 +211,20 @@ test "a full grub with no way up isn't offered u once it's too late" {
   expect player.advice() == "You're full, and there's still no way up. Press r to try again."
 }
 
+test "on the loose end, the advice follows each u from full, to an open way, to a shut one" {
+  var player = Player.new()
+  player.tap("ssdddd aa d aaa", pace)
+  player.wait(2s)
+  player.tap("s", 2s)
+  expect player.app.game.can_ride()
+  expect player.advice()
+    == "You're full, with no way up. Press u to take back a bite, or r to try again."
+  player.tap("u", pace)
+  expect player.advice() == "Press Enter to ride the yarn across."
+  player.tap("uu", pace)
+  expect player.advice() == "You could ride from here, but there's no way up yet."
+}
+
 // The rules for u, followed by hand. `refusal` is how the advice should begin.
 type BitesByHand { eaten: List<Int> = [], refusal: Text? = none }
 

@@ -174,6 +174,17 @@ test "a grub that falls past the hem is told so" {
   expect player.app.game.phase == :lost(:fell) and player.screen().contains("You fell off")
 }
 
+test "the loss's card keeps clear of the grub, at the collar or below the hem" {
+  var player = Player.new()
+  player.tap("a", 12500ms)
+  expect player.screen().contains("pulled out from under you") and player.cells(2, 5, 8) == ":))"
+  expect player.screen().lines().find_where(line => line.contains("╭╌")) == 16
+  player.tap("bdds", 200ms)
+  player.wait(4s)
+  expect player.screen().contains("7/7") and player.screen().contains("You fell off")
+  expect player.screen().lines().find_where(line => line.contains("╭╌")) == 1
+}
+
 test "the rules card shows wool as holding the grub, and silk as not" {
   var player = Player.new()
   player.press("?")
