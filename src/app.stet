@@ -13,16 +13,20 @@ pub type Star = hollow | solid
 // Why no bite was taken back. `too_late` means that the unraveling had passed its hole.
 pub type Refusal = no_bite | too_late
 
+// What's in front of the player. That takes the keys, and chooses the card and the bottom line.
+// Time passes only when it's the game.
+pub type Front = question | rules | plan | game
+
 pub type App {
   pub readonly pattern: Pattern,
   pub readonly game: Game,
   pub readonly camera: Camera = Camera.new(),
   // The rules are shown during a pause, so the program starts with one.
-  pub readonly is_paused: Bool = true,
+  is_paused: Bool = true,
   // This is none unless the plan is open, which it stays during a pause.
   pub readonly plan: Plan? = none,
   // The question goes over the game, the plan or the pause, which all wait for its answer.
-  pub readonly is_asking_to_quit: Bool = false,
+  is_asking_to_quit: Bool = false,
   // This is kept until the next move.
   pub readonly refusal: Refusal? = none,
   chalks: Map<Pattern, Chalk> = Map(),
@@ -98,6 +102,13 @@ pub fn App.new() -> App {
   App { pattern: Pattern.all[0], game: Pattern.all[0].new_game() }
 }
 
+// Whatever is behind stays as it is, and comes back when the one in front goes.
+pub fn App.front(self) -> Front {
+  if @is_asking_to_quit { return :question }
+  if @is_paused { return :rules }
+  if @plan is not none { :plan } else { :game }
+}
+
 pub fn App.pause(edit self) { @is_paused = true }
 
 pub fn App.resume(edit self) { @is_paused = false }
@@ -108,7 +119,7 @@ pub fn App.is_mid_attempt(self) -> Bool { @game.phase is not (:waiting | :won | 
 // Returns whether time matters.
 pub fn App.is_running(self) -> Bool { not @is_stopped() and @is_mid_attempt() }
 
-fn App.is_stopped(self) -> Bool { @is_paused or @plan is not none or @is_asking_to_quit }
+fn App.is_stopped(self) -> Bool { @front() is not :game }
 
 // Returns whether quitting would throw away a star or an attempt.
 pub fn App.has_something_to_lose(self) -> Bool { not @stars.is_empty() or @is_mid_attempt() }
@@ -125,17 +136,16 @@ pub fn App.stay(edit self) {
   @is_asking_to_quit = false
 }
 
-// Returns whether the plan is open, with no card over it.
-pub fn App.is_planning(self) -> Bool {
-  @plan is not none and not @is_paused and not @is_asking_to_quit
-}
-
 // Opens or closes the plan, unless a card is showing or the ride has begun.
 pub fn App.toggle_plan(edit self) {
   claim identical(self, App { ..old self, plan: @plan })
+  claim if old @is_paused or old @is_asking_to_quit { identical(self, old self) }
 
-  if @is_paused or @game.phase is not (:waiting | :fleeing(_)) { return }
-  @plan = if @plan is none { Plan.new(@game) } else { none }
+  match @front() {
+    :question | :rules => {}
+    :plan => @plan = none
+    :game => if @game.phase is :waiting | :fleeing(_) { @plan = Plan.new(@game) }
+  }
 }
 
 pub fn App.move_cursor(edit self, columns: Int, rows: Int) {
@@ -240,17 +250,18 @@ fn App.record_win(edit self) {
   if is_perfect { star = :solid }
 }
 
-// Takes the obvious next step: out of the rules or the plan, across the yarn, or on from a win or
-// a loss.
+// Takes the obvious next step: back from whatever is in front of the game, across the yarn, or on
+// from a win or a loss.
 pub fn App.go_on(edit self) {
   claim if old @plan is not none { @game == old @game }
 
-  if @is_paused { return @resume() }
-  if @plan is not none { return @toggle_plan() }
-  match @game.phase {
-    :won => @change_sweater(1)
-    :lost(_) => @restart()
-    else => if @game.can_ride() { @act(:ride) }
+  match @front() {
+    :question => @stay()
+    :rules => @resume()
+    :plan => @toggle_plan()
+    :game if @game.phase is :won => @change_sweater(1)
+    :game if @game.phase is :lost(_) => @restart()
+    :game => if @game.can_ride() { @act(:ride) }
   }
 }
 

@@ -29,6 +29,28 @@ test "going on from the rules doesn't start the unraveling, even twice" {
   expect not app.is_paused and app.game.phase is :waiting
 }
 
+test "the plan neither opens nor closes under the question" {
+  var app = resumed()
+  if each(true, false) { app.toggle_plan() }
+  app.ask_to_quit()
+  before = app
+  app.toggle_plan()
+  expect app == before
+}
+
+test "going on takes away just what's in front: the question, then the rules, then the plan" {
+  var app = resumed()
+  app.toggle_plan()
+  app.pause()
+  app.ask_to_quit()
+  for front in [Front.question, :rules, :plan] {
+    expect app.front() == front
+    app.go_on()
+  }
+
+  expect app == resumed()
+}
+
 test "a loss goes on to the same sweater, as good as new" {
   var app = resumed()
   app.act(:drop)

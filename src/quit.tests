@@ -10,7 +10,7 @@ fn Player.is_asked(edit self) -> Bool { not @session.has_quit() and @screen().co
 test "a held q in mid-flight only asks, and n goes back to the rules and the flight" {
   var player = Player.new()
   player.tap("s", pace)
-  expect player.after("q").app.is_paused and player.after("qqy").session.has_quit()
+  expect player.after("q").app.front() is :rules and player.after("qqy").session.has_quit()
   for _ in 0..30 {
     player.press("q")
     player.pass(30ms)
@@ -160,7 +160,7 @@ test "being asked and staying changes nothing, whatever is pressed and however l
       } else if is_asked {
         is_asked = step is not :press("n" | "N" | "\r" | "\x1b")
         if not is_asked { stays += 1 }
-      } else if step is :press("q" | "Q") and (is_too_small or twin.app.is_paused) {
+      } else if step is :press("q" | "Q") and (is_too_small or twin.app.front() is :rules) {
         if not twin.has_something_to_lose() { continue }
         is_asked = true
       } else {

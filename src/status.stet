@@ -40,14 +40,11 @@ pub fn draw_footer(edit frame: Frame, app: App, forecast: Forecast, reach: Reach
   }
 
   frame.put(1, frame.rows - 2, line, white.on(night))
-  keys = if app.is_asking_to_quit {
-    "y quit  n stay"
-  } else if app.is_paused {
-    keys_in_pause(app.game.phase)
-  } else if app.is_planning() {
-    keys_in_plan(app.game.phase)
-  } else {
-    keys_in_play(app.game.phase)
+  keys = match app.front() {
+    :question => "y quit  n stay"
+    :rules => keys_in_pause(app.game.phase)
+    :plan => keys_in_plan(app.game.phase)
+    :game => keys_in_play(app.game.phase)
   }
 
   frame.put(1, frame.rows - 1, keys, muted.on(night))

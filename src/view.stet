@@ -17,23 +17,26 @@ const stage_rows = 24
 
 const wingbeat = 300ms
 
-const actions: List<(Key, Action)> = [
-  (:left, :step(:left)),
-  (:char('a'), :step(:left)),
-  (:right, :step(:right)),
-  (:char('d'), :step(:right)),
-  (:up, :jump),
-  (:char('w'), :jump),
-  (:down, :drop),
-  (:char('s'), :drop),
-  (:char(' '), :nibble),
-]
+// An arrow and its letter of WASD give the grub an action, or move the plan's cursor by `columns`
+// to the right and `rows` up.
+table Arrow | key: Key | letter: Char | action: Action | columns: Int | rows: Int {
+  left      | :left    | 'a'          | :step(:left)   | -1           | 0
+  right     | :right   | 'd'          | :step(:right)  | 1            | 0
+  up        | :up      | 'w'          | :jump          | 0            | 1
+  down      | :down    | 's'          | :drop          | 0            | -1
+}
 
 // This runs again after every key or timer, so the state changes only inside a handler.
 pub fn show(edit app: App, support: ColorSupport) {
   ui.with_size((columns, rows) => {
     if columns < stage_columns or rows < stage_rows { return show_too_small(edit app) }
-    if app.is_asking_to_quit { handle_answer(edit app) } else { handle_keys(edit app) }
+    match app.front() {
+      :question => handle_question_keys(edit app)
+      :rules => handle_rules_keys(edit app)
+      :plan => handle_plan_keys(edit app)
+      :game => handle_game_keys(edit app)
+    }
+
     if app.is_mid_attempt() and is_tick_due(app.is_running()) { app.tick() }
     if app.game.phase is :won and ui.every("moth", tick_time) { app.tick() }
     are_wings_up = ui.elapsed().ms() / wingbeat.ms() % 2 == 0
@@ -43,9 +46,9 @@ pub fn show(edit app: App, support: ColorSupport) {
 
 // No time passes here, since the player can't see the game.
 fn show_too_small(edit app: App) {
-  if app.is_asking_to_quit {
+  if app.front() is :question {
     ui.text(quit_question)
-    handle_answer(edit app)
+    handle_question_keys(edit app)
   } else {
     ui.text(
       "Please make the terminal at least {stage_columns} by {stage_rows}, or press q to quit."
@@ -67,55 +70,59 @@ fn is_escape_pressed() -> Bool {
     or ui.is_pressed(:char('O'), mods: :alt)
 }
 
-fn handle_keys(edit app: App) {
-  // Only the first handler that asks for a key gets it, so the plan's keys come first.
-  if app.is_planning() { handle_plan_keys(edit app) }
-  for (key, action) in actions {
-    if is_pressed(key) { app.act(action) }
-  }
+fn Arrow.is_pressed(self) -> Bool { is_pressed(@key) or is_pressed(:char(@letter)) }
 
-  if is_pressed(:char('u')) { app.take_back() }
-  if is_pressed(:char('c')) { app.toggle_plan() }
-  if is_pressed(:enter) { app.go_on() }
-  if is_pressed(:char('r')) { app.restart() }
-  if is_pressed(:char('p')) or is_pressed(:char('?')) or is_escape_pressed() {
-    if app.is_paused { app.resume() } else { app.pause() }
-  }
-
-  if is_pressed(:char('n')) { app.change_sweater(1) }
-  if is_pressed(:char('b')) { app.change_sweater(-1) }
-  if is_pressed(:char('q')) {
-    if app.is_paused { quit_or_ask(edit app) } else { app.pause() }
-  }
-}
-
-fn quit_or_ask(edit app: App) {
-  if app.has_something_to_lose() { app.ask_to_quit() } else { ui.quit() }
-}
+fn is_pause_pressed() -> Bool { is_pressed(:char('p')) or is_pressed(:char('?')) }
 
 // q is no answer, since it may still be held.
-fn handle_answer(edit app: App) {
+fn handle_question_keys(edit app: App) {
   if is_pressed(:char('y')) { ui.quit() }
   if is_pressed(:char('n')) or is_pressed(:enter) or is_escape_pressed() { app.stay() }
 }
 
-// The keys that move the grub move the cursor instead, and the one that nibbles chalks.
+fn handle_rules_keys(edit app: App) {
+  if is_pause_pressed() or is_escape_pressed() { app.resume() }
+  if is_pressed(:char('q')) { quit_or_ask(edit app) }
+  handle_shared_keys(edit app)
+}
+
 fn handle_plan_keys(edit app: App) {
-  for (key, action) in actions {
-    if not is_pressed(key) { continue }
-    match action {
-      :step(side) => app.move_cursor(side.step, 0)
-      :jump => app.move_cursor(0, 1)
-      :drop => app.move_cursor(0, -1)
-      :nibble => app.toggle_mark()
-      :ride => {}
-    }
+  for arrow in Arrow.all {
+    if arrow.is_pressed() { app.move_cursor(arrow.columns, arrow.rows) }
   }
+
+  if is_pressed(:char(' ')) { app.toggle_mark() }
 
   // Some terminals send Ctrl-H for Backspace.
   if is_pressed(:backspace) or ui.is_pressed(:char('h'), mods: :ctrl) { app.wipe_chalk() }
   if is_pressed(:char('h')) { app.ask_for_hint() }
-  if is_escape_pressed() { app.toggle_plan() }
+  if is_pressed(:char('c')) or is_escape_pressed() { app.toggle_plan() }
+  if is_pause_pressed() or is_pressed(:char('q')) { app.pause() }
+  handle_shared_keys(edit app)
+}
+
+fn handle_game_keys(edit app: App) {
+  for arrow in Arrow.all {
+    if arrow.is_pressed() { app.act(arrow.action) }
+  }
+
+  if is_pressed(:char(' ')) { app.act(:nibble) }
+  if is_pressed(:char('u')) { app.take_back() }
+  if is_pressed(:char('c')) { app.toggle_plan() }
+  if is_pause_pressed() or is_pressed(:char('q')) or is_escape_pressed() { app.pause() }
+  handle_shared_keys(edit app)
+}
+
+// These work in the game, in the plan and on the rules card.
+fn handle_shared_keys(edit app: App) {
+  if is_pressed(:enter) { app.go_on() }
+  if is_pressed(:char('r')) { app.restart() }
+  if is_pressed(:char('n')) { app.change_sweater(1) }
+  if is_pressed(:char('b')) { app.change_sweater(-1) }
+}
+
+fn quit_or_ask(edit app: App) {
+  if app.has_something_to_lose() { app.ask_to_quit() } else { ui.quit() }
 }
 
 fn draw(edit frame: Frame, app: App, are_wings_up: Bool, support: ColorSupport) {
@@ -125,12 +132,12 @@ fn draw(edit frame: Frame, app: App, are_wings_up: Bool, support: ColorSupport) 
   draw_header(edit stage, app, reach)
   draw_game(edit stage, app, forecast, reach, support)
   draw_footer(edit stage, app, forecast, reach)
-  match app.game.phase {
-    _ if app.is_asking_to_quit => draw_quit_question(edit stage)
-    _ if app.is_paused => draw_rules(edit stage, support)
-    :won => draw_win(edit stage, app, are_wings_up)
-    :lost(loss) => draw_loss(edit stage, loss, app.game.grub)
-    else => {}
+  match (app.front(), app.game.phase) {
+    (:question, _) => draw_quit_question(edit stage)
+    (:rules, _) => draw_rules(edit stage, support)
+    (:game, :won) => draw_win(edit stage, app, are_wings_up)
+    (:game, :lost(loss)) => draw_loss(edit stage, loss, app.game.grub)
+    (:game | :plan, _) => {}
   }
 
   frame = dark_frame(frame.columns, frame.rows)

@@ -258,7 +258,7 @@ test "only q does anything while the terminal is too small" {
   before = player.app.game
   player.session.resize((40, 10))
   player.press("dw \rrnp")
-  expect player.app.game == before and not player.app.is_paused and not player.session.has_quit()
+  expect player.app.game == before and player.app.front() is :game and not player.session.has_quit()
   player.press("q")
   expect not player.session.has_quit() and player.after("y").session.has_quit()
 }
@@ -304,7 +304,7 @@ test "the game can be played with Caps Lock on" {
   player.press("D")
   expect player.app.game.grub.spot.column == 1
   player.press("P")
-  expect player.app.is_paused and not player.session.has_quit()
+  expect player.app.front() is :rules and not player.session.has_quit()
   player.press("QY")
   expect player.session.has_quit()
 }
