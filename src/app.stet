@@ -268,10 +268,7 @@ pub fn App.go_on(edit self) {
 pub fn App.restart(edit self) {
   claim identical(@chalks, old @chalks) and (@plan is none) == (old @plan is none)
 
-  @game = @pattern.new_game()
-  @camera = Camera.new()
-  @refusal = none
-  if edit @plan is some(plan) { plan.start_over() }
+  @start(@pattern)
 }
 
 // Starts a later or an earlier sweater. The first comes after the last.
@@ -287,8 +284,15 @@ pub fn App.change_sweater(edit self, offset: Int) {
   claim identical(@chalks, old @chalks) and (@plan is none) == (old @plan is none)
 
   if @is_mid_attempt() { return }
-  @pattern = Pattern.all[(Int(@pattern) + offset).floor_mod(Pattern.all.size)]
-  @game = @pattern.new_game()
+  @start(Pattern.all[(Int(@pattern) + offset).floor_mod(Pattern.all.size)])
+}
+
+// Starts an attempt at this sweater. A pause or a plan stays open.
+fn App.start(edit self, pattern: Pattern) {
+  require pattern == @pattern or not @is_mid_attempt()
+
+  @pattern = pattern
+  @game = pattern.new_game()
   @camera = Camera.new()
   @refusal = none
   if edit @plan is some(plan) { plan.start_over() }
