@@ -1,8 +1,8 @@
 // The lines of text above and below the sweaters.
 import extra/tui { Frame }
-import ./app { App, Refusal }
+import ./app { App }
 import ./forecast { Forecast }
-import ./game { Game, Phase }
+import ./game { Phase }
 import ./palette { amber, grub_green, muted, night, white }
 import ./pattern { Pattern, answer }
 import ./plan { Plan }
@@ -31,15 +31,7 @@ pub fn draw_header(edit frame: Frame, app: App, reach: Reach) {
 fn has_too_many_marks(app: App) -> Bool { app.chalk().spare_bites(app.game) < 0 }
 
 pub fn draw_footer(edit frame: Frame, app: App, forecast: Forecast, reach: Reach) {
-  line = if app.plan is some(plan) {
-    plan_advice(plan, app, forecast, reach)
-  } else if app.refusal is some(refusal) and app.game.phase is :fleeing(_) {
-    refusal_advice(refusal)
-  } else {
-    advice(app.game, forecast, reach)
-  }
-
-  frame.put(1, frame.rows - 2, line, white.on(night))
+  frame.put(1, frame.rows - 2, advice(app, forecast, reach), white.on(night))
   keys = match app.front() {
     :question => "y quit  n stay"
     :rules => keys_in_pause(app.game.phase)
@@ -77,15 +69,12 @@ fn keys_in_pause(phase: Phase) -> Str {
   }
 }
 
-// Says what the player should do next.
-fn advice(game: Game, forecast: Forecast, reach: Reach) -> Text {
-  match game.phase {
+// Says what the player should do next. A card in front doesn't change it.
+fn advice(app: App, forecast: Forecast, reach: Reach) -> Text {
+  if app.plan is some(plan) { return plan_advice(plan, app, forecast, reach) }
+  match app.game.phase {
     :waiting => "Study the baby's sweater. The unraveling starts when you move. Press c to plan."
-    :fleeing(_) if game.is_full() and not reach.is_climbable() and game.can_take_back() =>
-      "You're full, with no way up. Press u to take back a bite, or r to try again."
-    :fleeing(_) => flight_advice(reach.is_climbable(), game.is_full(), game.can_ride())
-      else bite_advice(forecast)
-      else "Cover a stitch to see what eating it would do."
+    :fleeing(_) => flight_advice(app, forecast, reach)
     :holding_on | :swinging(_) => "Hold on!"
     :climbing if reach.is_climbable() => "Now climb what you made, right to the top row."
     :climbing => "This sweater has no way up. Press r to try again."
@@ -93,18 +82,19 @@ fn advice(game: Game, forecast: Forecast, reach: Reach) -> Text {
   }
 }
 
-// This is none if the thing to do is to look for a bite.
-table flight_advice(is_climbable: Bool, is_full: Bool, can_ride: Bool) -> Text? {
-  true  | _     | true  => "Press Enter to ride the yarn across."
-  true  | _     | false => "That can be climbed! Get down to the loose end, at the left of the hem."
-  false | true  | _     => "You're full, and there's still no way up. Press r to try again."
-  false | false | true  => "You could ride from here, but there's no way up yet."
-  false | false | false => none
-}
-
-table refusal_advice(refusal: Refusal) -> Text {
-  :no_bite  => "No bite to take back."
-  :too_late => "It's too late to take back that bite: the unraveling has passed its hole."
+fn flight_advice(app: App, forecast: Forecast, reach: Reach) -> Text {
+  (game, is_open) = (app.game, reach.is_climbable())
+  match app.refusal {
+    some(:no_bite) => "No bite to take back."
+    some(:too_late) => "It's too late to take back that bite: the unraveling has passed its hole."
+    none if is_open and game.can_ride() => "Press Enter to ride the yarn across."
+    none if is_open => "That can be climbed! Get down to the loose end, at the left of the hem."
+    none if game.is_full() and game.can_take_back() =>
+      "You're full, with no way up. Press u to take back a bite, or r to try again."
+    none if game.is_full() => "You're full, and there's still no way up. Press r to try again."
+    none if game.can_ride() => "You could ride from here, but there's no way up yet."
+    none => bite_advice(forecast) else "Cover a stitch to see what eating it would do."
+  }
 }
 
 fn plan_advice(plan: Plan, app: App, forecast: Forecast, reach: Reach) -> Text {
