@@ -2,11 +2,20 @@
 import ./game { Game }
 import ./yarn { Stitch, Yarn }
 
-// `marks` are counted along the yarn. One on a stitch that's been eaten or pulled doesn't count,
-// but is kept for the next attempt.
-pub type Chalk { pub readonly marks: Set<Size> = Set() }
+// Each of `marks` is a stitch's index along the yarn.
+pub type Chalk { marks: Set<Size> = Set() }
 
 pub fn Chalk.new() -> Chalk { Chalk {} }
+
+// Returns whether this stitch has a mark that counts. One on a stitch that's been eaten or pulled
+// doesn't, but is kept for the next attempt.
+pub fn Chalk.counts(self, index: Size, game: Game) -> Bool {
+  @marks.has(index) and game.yarn.has(index)
+}
+
+pub fn Chalk.counted_marks(self, game: Game) -> List<Size> {
+  @marks.keys().filter(index => @counts(index, game))
+}
 
 // Returns how many bites would be left after the marks that count, which is below 0 if there are
 // too many.
@@ -20,13 +29,15 @@ pub fn Chalk.spare_bites(self, game: Game) -> Int {
   game.rules.appetite - game.yarn.without(@marks).bites()
 }
 
+pub fn Chalk.has_too_many_marks(self, game: Game) -> Bool { @spare_bites(game) < 0 }
+
 // Returns the yarn after the real bites and the marks that count, or without any of the marks if
 // there are too many.
 pub fn Chalk.planned_yarn(self, game: Game) -> Yarn {
   // It never takes more bites than the grub has.
   claim result.bites() <= game.rules.appetite
 
-  if @spare_bites(game) < 0 { game.yarn } else { game.yarn.without(@marks) }
+  if @has_too_many_marks(game) { game.yarn } else { game.yarn.without(@marks) }
 }
 
 pub fn Chalk.can_mark(self, index: Size, game: Game) -> Bool {

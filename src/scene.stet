@@ -63,8 +63,7 @@ fn draw_flight(edit frame: Frame, app: App, support: ColorSupport) {
 // grub.
 fn draw_chalk(edit frame: Frame, chalk: Chalk, game: Game) {
   sweater = game.old_sweater()
-  for index in chalk.marks {
-    if not game.yarn.has(index) { continue }
+  for index in chalk.counted_marks(game) {
     spot = sweater.spot_of(index)
     (column, top) = old_placement.corner(spot)
     row = if spot == game.grub.spot and is_drawn_high(game.grub) { top + 1 } else { top }
@@ -77,8 +76,7 @@ fn draw_cursor(edit frame: Frame, spot: Spot, chalk: Chalk, game: Game) {
   // With the grub and a mark there too, the corner at the right is all that's left of the stitch.
   is_crowded = spot == game.grub.spot
     and game.old_sweater().index_at(spot) is some(index)
-    and game.yarn.has(index)
-    and chalk.marks.has(index)
+    and chalk.counts(index, game)
   (column, top) = old_placement.corner(spot)
   for (across, below, corner) in [(0, 0, "┏"), (2, 0, "┓"), (0, 1, "┗"), (2, 1, "┛")] {
     if is_crowded and across > 0 { continue }

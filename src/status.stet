@@ -16,7 +16,7 @@ pub fn draw_header(edit frame: Frame, app: App, reach: Reach) {
   belly = "●".repeat(app.game.rules.appetite - bites) + "○".repeat(bites)
   frame.put(44, 0, belly, grub_green.on(night))
   (open_style, shut_style) = (grub_green.on(night, bold: true), amber.on(night))
-  if app.plan is not none and has_too_many_marks(app) {
+  if app.plan is not none and app.chalk().has_too_many_marks(app.game) {
     frame.put(52, 0, "Plan: too many bites", shut_style)
   } else if app.plan is not none {
     style = if reach.is_climbable() { open_style } else { shut_style }
@@ -27,8 +27,6 @@ pub fn draw_header(edit frame: Frame, app: App, reach: Reach) {
     frame.put(58, 0, "Stuck at row {reach.rows_climbed} of {reach.rows}", shut_style)
   }
 }
-
-fn has_too_many_marks(app: App) -> Bool { app.chalk().spare_bites(app.game) < 0 }
 
 pub fn draw_footer(edit frame: Frame, app: App, forecast: Forecast, reach: Reach) {
   frame.put(1, frame.rows - 2, advice(app, forecast, reach), white.on(night))
@@ -103,14 +101,15 @@ fn plan_advice(plan: Plan, app: App, forecast: Forecast, reach: Reach) -> Text {
     some(:hint(number)) =>
       "Hint {number} of {answer(app.pattern).size}   {bite_advice(forecast) else ""}"
     some(:too_late_for_hint) => "Hints come before the first move, so press r first."
-    none if has_too_many_marks(app) => "Rub out some chalk: you have more marks than bites."
+    none if app.chalk().has_too_many_marks(app.game) =>
+      "Rub out some chalk: you have more marks than bites."
     none => bite_advice(forecast) else chalk_advice(app, reach)
   }
 }
 
 // The plan doesn't check the route to its marks, so it says so when it counts on them.
 fn chalk_advice(app: App, reach: Reach) -> Text {
-  if reach.is_climbable() and app.chalk().marks.any(index => app.game.yarn.has(index)) {
+  if reach.is_climbable() and not app.chalk().counted_marks(app.game).is_empty() {
     "That opens the way, if you can get to each mark before it unravels."
   } else {
     "Time has stopped. Chalk the stitches that you mean to eat."
