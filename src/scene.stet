@@ -27,8 +27,12 @@ const loose_stitches = 3
 
 const old_placement = Placement { left: 5, bottom: hem_row, gauge: :chunky }
 
+// The baby's sweater is centered on this column, halfway between the strand and the right edge
+// of the stage, which is 80 columns wide.
+pub const preview_center = 68
+
 fn new_placement(width: Width) -> Placement {
-  Placement { left: 68 - width, bottom: hem_row, gauge: :fine }
+  Placement { left: preview_center - width * Gauge.fine.columns / 2, bottom: hem_row, gauge: :fine }
 }
 
 pub fn draw_game(
@@ -41,11 +45,12 @@ pub fn draw_game(
   game = app.game
   placement = new_placement(game.rules.new_width)
   draw_preview(edit frame, placement, forecast, game.yarn.knitted(), reach, support)
+
+  // A loss is always in the flight, since every baby's sweater has a solid hem to catch the grub.
   match game.phase {
-    :waiting | :fleeing(_) | :holding_on => draw_flight(edit frame, app, support)
+    :waiting | :fleeing(_) | :holding_on | :lost(_) => draw_flight(edit frame, app, support)
     :swinging(ticks) => draw_swing(edit frame, game, ticks)
     :climbing | :won => draw_climb(edit frame, game, app.camera, support)
-    :lost(_) => draw_flight(edit frame, app, support)
   }
 }
 
