@@ -7,6 +7,7 @@ import ./palette { amber, grub_green, muted, night, white }
 import ./pattern { Pattern, answer }
 import ./plan { Plan }
 import ./reach { Reach }
+import ./scene { preview_center }
 
 pub fn draw_header(edit frame: Frame, app: App, reach: Reach) {
   frame.put(1, 0, "{Int(app.pattern) + 1}/{Pattern.all.size}", muted.on(night))
@@ -15,16 +16,21 @@ pub fn draw_header(edit frame: Frame, app: App, reach: Reach) {
   frame.put(30, 0, "Par {app.pattern.par}   Bites", muted.on(night))
   belly = "●".repeat(app.game.rules.appetite - bites) + "○".repeat(bites)
   frame.put(44, 0, belly, grub_green.on(night))
+  draw_way_up(edit frame, app, reach)
+}
+
+// Says above the preview how far it can be climbed. The plan's words are longer, and start further
+// to the left.
+fn draw_way_up(edit frame: Frame, app: App, reach: Reach) {
   (open_style, shut_style) = (grub_green.on(night, bold: true), amber.on(night))
-  if app.plan is not none and app.chalk().has_too_many_marks(app.game) {
+  style = if reach.is_climbable() { open_style } else { shut_style }
+  words = describe_way_up(reach)
+  if app.plan is none {
+    frame.put(preview_center - words.size / 2, 0, words[..1].upper_ascii() + words[1..], style)
+  } else if app.chalk().has_too_many_marks(app.game) {
     frame.put(52, 0, "Plan: too many bites", shut_style)
-  } else if app.plan is not none {
-    style = if reach.is_climbable() { open_style } else { shut_style }
-    frame.put(52, 0, "Plan: {verdict(reach)}", style)
-  } else if reach.is_climbable() {
-    frame.put(59, 0, "The way up is open", open_style)
   } else {
-    frame.put(58, 0, "Stuck at row {reach.rows_climbed} of {reach.rows}", shut_style)
+    frame.put(52, 0, "Plan: {words}", style)
   }
 }
 
@@ -118,10 +124,10 @@ fn chalk_advice(app: App, reach: Reach) -> Text {
 
 // Says whether it would help to eat the >< stitch, if there is one.
 fn bite_advice(forecast: Forecast) -> Text? {
-  "Without the >< stitch: {verdict(Reach.of(try forecast.without_marked()))}"
+  "Without the >< stitch: {describe_way_up(Reach.of(try forecast.without_marked()))}"
 }
 
-fn verdict(reach: Reach) -> Text {
+fn describe_way_up(reach: Reach) -> Text {
   if reach.is_climbable() {
     "the way up is open"
   } else {
