@@ -8,6 +8,9 @@ import ./game { tick_time }
 // last started or ticked, and is none while it's stopped.
 type Beat { played: Duration = 0s, running_since: Duration? = none }
 
+// The game saves nothing. ui.with_state just keeps a value in memory as bytes, from one pass of the
+// view to the next. But Stet records the layout of any type that is Bytes, which is all that the
+// saved/ folder holds, so run `stet accept` after a change to Beat.
 Beat is Bytes
 
 // Returns true once for each tick's worth of time that has run. The count starts again after any

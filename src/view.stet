@@ -38,7 +38,10 @@ pub fn show(edit app: App, support: ColorSupport) {
     }
 
     if app.is_mid_attempt() and is_tick_due(app.is_running()) { app.tick() }
-    if app.game.phase is :won and ui.every("moth", tick_time) { app.tick() }
+
+    // The beat ends with the attempt, but two things still move after a win. The moth's wings need
+    // the redraws that a timer causes, and the close-up needs ticks to finish its glide.
+    if app.game.phase is :won and ui.every("after the win", tick_time) { app.tick() }
     are_wings_up = ui.elapsed().ms() / wingbeat.ms() % 2 == 0
     ui.canvas((edit frame) => draw(edit frame, app, are_wings_up, support))
   })
@@ -62,8 +65,9 @@ fn is_pressed(key: Key) -> Bool {
   ui.is_pressed(key) or (key is :char(letter) and ui.is_pressed(:char(letter.upper_ascii())))
 }
 
-// Esc and [ or O begin a terminal's codes. If no code follows, they arrive as Alt and that key,
-// which has no use of its own here.
+// main turns Alt off, so Esc and a quick second key arrive as two keys. But Esc and [ or O begin a
+// terminal's codes, and if no code follows, those two still arrive as Alt and that key. The player
+// meant Esc, since [ and O have no use of their own here.
 fn is_escape_pressed() -> Bool {
   ui.is_pressed(:escape)
     or ui.is_pressed(:char('['), mods: :alt)
