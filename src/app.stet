@@ -4,7 +4,7 @@ import ./camera { Camera }
 import ./chalk { Chalk }
 import ./forecast { Forecast }
 import ./game { Action, Game }
-import ./pattern { Pattern, answer }
+import ./pattern { Pattern, par_meal }
 import ./plan { Plan }
 
 // What a win earns.
@@ -192,7 +192,7 @@ pub fn App.ask_for_hint(edit self) {
     == ((old @hinted).has(@pattern) or (@plan is not none and @game.phase is :waiting))
 
   edit plan = @plan else return
-  if plan.give_hint(answer(@pattern), @game) { @hinted.add(@pattern) }
+  if plan.give_hint(par_meal(@pattern), @game) { @hinted.add(@pattern) }
 }
 
 pub fn App.act(edit self, action: Action) {

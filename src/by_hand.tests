@@ -182,7 +182,7 @@ fn check_close_up(screen: Screen, app: App) {
   expect screen.grubs(preview_area(app.pattern)) == [grub_up_to(app, 19)]
 }
 
-pub fn verdict(app: App, planned: [Size] = []) -> Text {
+pub fn way_up(app: App, planned: [Size] = []) -> Text {
   highest =
     Reach.of(sweater_after(app, planned)).footholds.keys().map(spot => spot.row + 1).max() else 0
   rows = new_chart(app, 20, planned).count(line => not line.is_blank())
@@ -197,7 +197,7 @@ fn check_heading(text: Str, app: App) {
   expect text
     == "{title.pad_end(30)}Par {app.pattern.par}   Bites {belly}"
       + " ".repeat(12 - app.pattern.par)
-      + verdict(app)
+      + way_up(app)
 }
 
 // While the way is shut and the grub can't ride, the advice foretells the heading after a nibble.
@@ -214,7 +214,7 @@ fn check_advice(text: Str, app: App) {
 
   var fed = app
   fed.act(:nibble)
-  expect text.trim() == "Without the >< stitch: {verdict(fed).trim().lower_ascii()}"
+  expect text.trim() == "Without the >< stitch: {way_up(fed).trim().lower_ascii()}"
 }
 
 // The cards for an ending hide the left of the screen.

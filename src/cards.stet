@@ -89,7 +89,7 @@ table moth(are_wings_up: Bool) -> [Str; 4] {
 
 pub fn draw_win(edit frame: Frame, app: App, are_wings_up: Bool) {
   bites = app.game.yarn.bites()
-  verdict = if bites <= app.pattern.par {
+  against_par = if bites <= app.pattern.par {
     "which is perfect"
   } else {
     "and par is {app.pattern.par}"
@@ -106,7 +106,7 @@ pub fn draw_win(edit frame: Frame, app: App, are_wings_up: Bool) {
       },
       golden,
     ),
-    line("It took {bites.with_noun("bite", "bites")}, {verdict}."),
+    line("It took {bites.with_noun("bite", "bites")}, {against_par}."),
   ]
 
   if app.hinted.has(app.pattern) { lines.push(line("You had a hint, so this win earns ☆.")) }

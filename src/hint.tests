@@ -1,9 +1,9 @@
 // Asks for hints through the real view. Rows and columns count from 1, as they do for a player.
 import ./bot
-import ./pattern { Pattern, answer }
+import ./pattern { Pattern, par_meal }
 import ./player { Player, at, meal_at_par, meal_over_par }
 
-test "h goes round a par answer and chalks nothing, and a win after that earns ☆, even after r" {
+test "h goes round the par meal and chalks nothing, and a win after that earns ☆, even after r" {
   var player = Player.on(:snow).after("C")
   for number, spot in [at(8, 9), at(6, 2), at(4, 4), at(3, 1)] {
     player.press("H")
@@ -17,7 +17,7 @@ test "h goes round a par answer and chalks nothing, and a win after that earns �
   player.press("h")
   expect player.advice() == "Hint 1 of 4" and player.cursor() == at(8, 9)
   player.press("csr")
-  player.play(answer(:snow))
+  player.play(par_meal(:snow))
   screen = player.screen()
   expect screen.contains("Sweaters  · · · · · · ☆") and screen.contains("You had a hint")
 

@@ -21,8 +21,7 @@ fn run_on_screen(edit app: App) -> ui.Ending {
     support = ScreenIo.palette()
 
     // With Alt on, an Esc and a key close behind it would be read as Alt and that key, and both
-    // would be lost. Two such pairs come as Alt even so, which the view's is_escape_pressed
-    // handles.
+    // would be lost. Two pairs come as Alt even so, which the view's is_escape_pressed handles.
     ui.run(
       edit app,
       ui.Options { uses_mouse: false, uses_alt: false },

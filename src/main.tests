@@ -5,7 +5,7 @@ import unix { FakeTerminal }
 import extra/tui
 import ./bot
 import ./game { tick_time }
-import ./pattern { Pattern, answer }
+import ./pattern { Pattern, par_meal }
 
 with Env = FakeEnv.new(),
   Log = FakeLog.new(),
@@ -65,7 +65,7 @@ fn type_a_win(pattern: Pattern, start: Duration, pace: Size) -> Duration {
   var time = start + 1s
 
   // The first key starts the ticks, and the rest are kept clear of them.
-  presses = bot.play(pattern.new_game(), answer(pattern), pace) else panic("no win")
+  presses = bot.play(pattern.new_game(), par_meal(pattern), pace) else panic("no win")
   for number, press in presses {
     if press is some(action) {
       Stdin.after(if number == 0 { time } else { time + 10ms }, bot.key_for(action))

@@ -3,7 +3,7 @@ import ./app { App }
 import ./by_hand { edible_place, new_chart, new_spot, old_chart }
 import ./cloth { Spot }
 import ./game { tick_time }
-import ./pattern { Pattern, answer }
+import ./pattern { Pattern, par_meal }
 import ./player { Player, players_in_every_phase }
 import ./reach { Reach }
 import ./screen { Area, Screen, Shades, is_gray, old_area, preview_area, silk_of_hue }
@@ -50,7 +50,7 @@ test "on any terminal, two stitches that look the same give the same footing" {
   var player = Player.new(), seen = Map<Text, Footing>()
   for pattern in Pattern.all {
     player.play(
-      answer(pattern),
+      par_meal(pattern),
       until: game => game.phase is not (:waiting | :fleeing(_)),
       before_press: (edit now) => {
         screen = now.on_terminal(support)

@@ -40,9 +40,9 @@ pub fn Pattern.new_game(self) -> Game {
   Game.new(unravel_chart(@chart()), rules)
 }
 
-// One way to open each sweater at par, which the hints give away: the stitches to eat, counted
-// along the yarn.
-pub table answer(pattern: Pattern) -> List<Size> {
+// One way to open each sweater at par, which the hints give away: the stitches to eat, in order and
+// counted along the yarn.
+pub table par_meal(pattern: Pattern) -> List<Size> {
   :stripes => [32]
   :heart   => [32, 87]
   :robot   => [36, 104]

@@ -40,6 +40,6 @@ test "every sweater can be won at par, at a steady 0.25 s to 0.4 s a press" {
   pattern = each(Pattern.all)
   pace = each(bot.ticks_per_press..=bot.slowest_pace)
   expect tick_time * bot.ticks_per_press == 250ms and tick_time * bot.slowest_pace == 400ms
-  expect answer(pattern).size == pattern.par
-  expect bot.play(pattern.new_game(), answer(pattern), pace) is not none
+  expect par_meal(pattern).size == pattern.par
+  expect bot.play(pattern.new_game(), par_meal(pattern), pace) is not none
 }

@@ -35,16 +35,16 @@ pub fn Plan.toggle_mark(edit self, edit chalk: Chalk, game: Game) {
 
 pub fn Plan.clear_notice(edit self) { @notice = none }
 
-// Moves the cursor to the answer's next stitch, and returns false if it's too late for that.
-pub fn Plan.give_hint(edit self, answer: [Size], game: Game) -> Bool {
+// Moves the cursor to the next stitch of the par meal, and returns false if it's too late for that.
+pub fn Plan.give_hint(edit self, par_meal: [Size], game: Game) -> Bool {
   if game.phase is not :waiting {
     @notice = :too_late_for_hint
     return false
   }
 
-  @cursor = game.old_sweater().spot_of(answer[@next_hint])
+  @cursor = game.old_sweater().spot_of(par_meal[@next_hint])
   @notice = :hint(@next_hint + 1)
-  @next_hint = (@next_hint + 1) % answer.size
+  @next_hint = (@next_hint + 1) % par_meal.size
   true
 }
 

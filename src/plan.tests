@@ -2,9 +2,9 @@
 import random
 import extra/tui { Frame }
 import ./app { App }
-import ./by_hand { along_yarn, check_preview, edible_place, verdict }
+import ./by_hand { along_yarn, check_preview, edible_place, way_up }
 import ./game { tick_time }
-import ./pattern { Pattern, answer }
+import ./pattern { Pattern, par_meal }
 import ./player { Player, at, players_in_every_phase }
 import ./screen { Screen, old_area }
 
@@ -175,9 +175,9 @@ test "a way that chalk opens comes with a warning, and one that real bites open 
 
 test "the preview ignores the marks once they outnumber the bites left" {
   var player = Player.new().after("c")
-  for column, verdict in ["the way up is open", "the way up is open", "stuck at row 5 of 17"] {
+  for column, way_up in ["the way up is open", "the way up is open", "stuck at row 5 of 17"] {
     player.chalk(9, column + 1)
-    expect player.heading() == "Plan: {verdict}"
+    expect player.heading() == "Plan: {way_up}"
   }
 
   player.chalk(9, 4)
@@ -245,7 +245,7 @@ fn PlanByHand.check(self, frame: Frame, app: App) {
   counted = @counted(app)
   is_too_many = counted.size > bites_left(app)
   planned = if is_too_many { List<Size>() } else { copy counted }
-  heading = if is_too_many { "too many bites" } else { verdict(app, planned).trim().lower_ascii() }
+  heading = if is_too_many { "too many bites" } else { way_up(app, planned).trim().lower_ascii() }
   expect lines[0].ends_with(" Plan: {heading}")
   for row in 0..9 {
     for column in 0..15 {
@@ -273,7 +273,7 @@ fn PlanByHand.check(self, frame: Frame, app: App) {
   index = @index()
   eaten_before = app.game.yarn.stitches[..index].count(stitch => stitch.is_eaten)
   check_preview(screen, app, index - eaten_before - planned.count(mark => mark < index), planned)
-  outcome = verdict(app, planned + [index]).trim().lower_ascii()
+  outcome = way_up(app, planned + [index]).trim().lower_ascii()
   expect lines[22].trim() == "Without the >< stitch: {outcome}"
 }
 
@@ -316,7 +316,7 @@ test "the plan warns of the route from when its chalk opens the way until that's
   set_time_limit(120s)
   pattern = each(Pattern.all)
   var player = Player.on(pattern).after("c"), plan = PlanByHand {}
-  for index in answer(pattern) {
+  for index in par_meal(pattern) {
     spot = player.app.game.old_sweater().spot_of(index)
     player.chalk(spot.row + 1, spot.column + 1)
     plan = PlanByHand { marks: plan.marks + [index], column: spot.column, row: spot.row }
@@ -326,7 +326,7 @@ test "the plan warns of the route from when its chalk opens the way until that's
   expect player.advice().starts_with("That opens the way")
   player.press("c")
   player.play(
-    answer(pattern),
+    par_meal(pattern),
     until: game => game.can_ride() and game.yarn.bites() == pattern.par,
     before_tick: (edit now) => {
       var planner = now.after("c")

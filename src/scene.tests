@@ -4,7 +4,7 @@ import random
 import ./bot
 import ./by_hand { check_screen }
 import ./game { tick_time }
-import ./pattern { Pattern, answer }
+import ./pattern { Pattern, par_meal }
 import ./player { Player, meal_at_par }
 
 test "whatever is pressed, the screen has the colors that the bites leave" {
@@ -25,7 +25,7 @@ test "whatever is pressed, the screen has the colors that the bites leave" {
 test "the screen shows what holds the grub, all the way from the collar to a win" {
   pattern = each(Pattern.all)
   var player = Player.on(pattern)
-  player.play(answer(pattern), before_tick: check_screen)
+  player.play(par_meal(pattern), before_tick: check_screen)
   expect player.app.game.phase is :won
 }
 
@@ -69,7 +69,7 @@ test "the yarn runs from the next stitch to be pulled to the row that's being kn
 
 test "after a climb that's quicker than the close-up, that goes on gliding to the collar" {
   var player = Player.on(:snow)
-  player.play(answer(:snow), until: game => game.phase is :climbing)
+  player.play(par_meal(:snow), until: game => game.phase is :climbing)
   for leap in ["w", "wa", "awaa", "wdd", "w", "waa", "wdd", "waa", "w"] {
     player.press(leap)
     player.wait(150ms)

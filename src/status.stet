@@ -4,7 +4,7 @@ import ./app { App }
 import ./forecast { Forecast }
 import ./game { Phase }
 import ./palette { amber, grub_green, muted, night, white }
-import ./pattern { Pattern, answer }
+import ./pattern { Pattern, par_meal }
 import ./plan { Plan }
 import ./reach { Reach }
 import ./scene { preview_center }
@@ -105,7 +105,7 @@ fn plan_advice(plan: Plan, app: App, forecast: Forecast, reach: Reach) -> Text {
   match plan.notice {
     some(:no_bite_left) => "You'd have no bite left for that stitch, so it can't be chalked."
     some(:hint(number)) =>
-      "Hint {number} of {answer(app.pattern).size}   {bite_advice(forecast) else ""}"
+      "Hint {number} of {par_meal(app.pattern).size}   {bite_advice(forecast) else ""}"
     some(:too_late_for_hint) => "Hints come before the first move, so press r first."
     none if app.chalk().has_too_many_marks(app.game) =>
       "Rub out some chalk: you have more marks than bites."

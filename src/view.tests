@@ -1,6 +1,6 @@
 import ./cloth { Spot }
 import ./game { tick_time }
-import ./pattern { Pattern, answer }
+import ./pattern { Pattern, par_meal }
 import ./player { Player, meal_at_par, meal_over_par, players_in_every_phase }
 
 test "the screen shows both sweaters, with wool and silk in different textures" {
@@ -102,7 +102,7 @@ test "the ride shows the rest unravel and the swing, and ends within 4 s on the 
     expect player.app.game.yarn.pulled == 0
   } else {
     player.play(
-      answer(pattern),
+      par_meal(pattern),
       until: game => game.can_ride() and game.yarn.bites() == pattern.par,
     )
   }
@@ -214,7 +214,7 @@ test "a win over par earns ☆ and one at par ★, which a worse win doesn't tak
 
   // Each sweater is judged by its own par.
   player.press("\r")
-  player.play(answer(:heart))
+  player.play(par_meal(:heart))
   expect player.screen().contains("It took 2 bites, which is perfect.")
   expect player.screen().contains("Sweaters  ★ ★ · · · · ·")
 }

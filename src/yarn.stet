@@ -133,15 +133,15 @@ pub fn Yarn.mend(edit self, index: Size) {
 }
 
 // Returns the yarn as it would be if those of these stitches that are still there were eaten.
-pub fn Yarn.without(self, meal: Set<Size>) -> Yarn {
+pub fn Yarn.without(self, indexes: Set<Size>) -> Yarn {
   claim result.pulled == @pulled and result.stitches.size == @stitches.size
   claim every i in 0..@stitches.size {
     result.stitches[i]
-      == if meal.has(i) and i >= @pulled { @stitches[i].eaten() } else { @stitches[i] }
+      == if indexes.has(i) and i >= @pulled { @stitches[i].eaten() } else { @stitches[i] }
   }
 
   stitches = List.filled_by(@stitches.size, i => {
-    Stitch { ..@stitches[i], is_eaten: @stitches[i].is_eaten or (meal.has(i) and @has(i)) }
+    Stitch { ..@stitches[i], is_eaten: @stitches[i].is_eaten or (indexes.has(i) and @has(i)) }
   })
 
   Yarn { stitches, pulled: @pulled }
