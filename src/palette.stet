@@ -19,8 +19,8 @@ pub const mark_blue = rgb(80, 220, 255)
 pub const chalk_violet = rgb(232, 64, 255)
 pub const cursor_blue = rgb(84, 88, 255)
 
-// Wool is pale and silk is dark, so that footing can be told without telling hues apart. The
-// silks are saturated enough not to turn gray on a terminal that has only 256 colors.
+// Wool is pale and silk is dark, so that footing can be told without telling hues apart. With only
+// 256 colors, each silk keeps its hue just as it is here, but would turn gray if it were darkened.
 pub table dye(color: Color) -> Rgb {
   :cream => rgb(240, 226, 192)
   :gold  => rgb(244, 190, 72)
@@ -51,15 +51,22 @@ pub fn Rgb.on(self, background: Rgb, bold: Bool = false) -> Style {
   }
 }
 
-// The ways that a stitch is drawn. A swatch is on the rules card, and the last five are in the
-// preview, where wool is bright or dull, and silk may be unknitted.
-pub type Look = knitted | loose | swatch | bright | bright_arrow | dull | dull_arrow | unknitted
+// The ways that a stitch is drawn.
+pub type Look =
+  | knitted       // in the old sweater or the close-up, or the preview's silk once it's knitted
+  | loose         // about to be pulled from the old sweater
+  | swatch        // a sample on the rules card
+  | bright        // the preview's wool that's in reach
+  | bright_arrow  // an arrow on that wool
+  | dull          // the preview's wool that's out of reach
+  | dull_arrow    // an arrow on that wool
+  | unknitted     // the preview's silk that's still to be knitted
 
 pub fn stitch_style(color: Color, look: Look, support: ColorSupport) -> Style {
   if support is :ansi16 { return basic_style(color, look) }
   hue = dye(color)
 
-  // With 256 colors a darkened silk turns gray, so there only its marks tell its looks apart.
+  // With 256 colors, silk isn't darkened (see dye), so only its marks tell its looks apart.
   keeps_its_dye = support is :ansi256 and not color.is_woolly
   match look {
     :knitted if color.is_woolly => hue.on(hue.toward(night, 45))
