@@ -14,6 +14,12 @@ with Env = FakeEnv.new(),
   Stdout, Console = FakeStdout.new(),
   Terminal = FakeTerminal.new()
 
+const escape = "\x1b"
+const up = "\x1b[A"
+const down = "\x1b[B"
+const right = "\x1b[C"
+const left = "\x1b[D"
+
 // Runs main, and types each key that long after the one before. Returns the last that it showed.
 fn screen_after(keys: [(Duration, Str)]) -> tui.Frame {
   var time = 0s
@@ -90,6 +96,27 @@ test "all the sweaters can be played through from the keyboard" {
     and Stdout.out.contains("★ ★ ★ ★ ★ ★ ★")
 }
 
+test "the example in README.md wins the first sweater, at a quick or a slow pace" {
+  run_as_written()
+  pace = each(100ms, 400ms)
+  var keys: List<(Duration, Str)> = [(1s, "\r"), (pace, down), (pace, " "), (pace, down)]
+  keys += [(2s, down), (2s, "\r"), (4s, left)] + List.filled(5, (pace, left))
+  leaps: List<List<Str>> = [
+    [],
+    [left],
+    [right],
+    [right, right],
+    [left, left],
+    [right, right],
+    [left],
+    [left, left],
+    [right, right],
+  ]
+
+  for steps in leaps { keys += [(1500ms, up)] + steps.map(step => (pace, step)) }
+  expect screen_after(keys).text().contains("It took 1 bite, which is perfect.")
+}
+
 // A Player draws whenever it's asked to, so only main shows that the game redraws by itself.
 test "after a win, the moth beats its wings every 0.3 s with no key pressed" {
   run_as_written()
@@ -124,12 +151,9 @@ test "with NO_COLOR, the sleeves' places are blank, and the rest is drawn as it 
     == sleeveless.lines().map(line => line.trim_end())
 }
 
-const left = "\x1b[D"
-const escape = "\x1b"
-
 test "Esc pauses the flight, however closely another key follows" {
   run_as_written()
-  (key, gap) = (each("d", "\x1b[C", " "), each(20ms, 0ms))
+  (key, gap) = (each("d", right, " "), each(20ms, 0ms))
   keys: List<(Duration, Str)> = [(1s, "\r"), (200ms, left), (200ms, escape), (gap, key)]
   expect screen_after(keys).text().contains("HAND-ME-DOWN")
   resumed = screen_after(keys + [(200ms, "\r")]).text()
@@ -146,7 +170,7 @@ test "Esc closes the plan, and a d that follows closely moves the grub" {
 test "Esc and any other key do the same close together as they do far apart" {
   run_as_written()
   set_time_limit(120s)
-  arrows: List<Text> = [left, "\x1b[A", "\x1b[B", "\x1b[C", "\x1bOC"]
+  arrows: List<Text> = [left, up, down, right, "\x1bOC"]
   typed = List.filled_by(128, code => "{Char(u8(code))}") + arrows + ["é"]
 
   // Ctrl-C and Ctrl-Z leave no screen to compare.
@@ -166,7 +190,7 @@ test "Esc and a [ or an O that begin no code close the plan, and take the questi
   keys.push((200ms, both))
   closed = screen_after(keys).text()
   expect not closed.contains("Plan:") and not closed.contains("HAND-ME-DOWN")
-  keys += [(200ms, "\x1b[B"), (200ms, "q"), (200ms, "q")]
+  keys += [(200ms, down), (200ms, "q"), (200ms, "q")]
   expect screen_after(keys).text().contains("Quit?")
   stayed = screen_after(keys + [(200ms, both)]).text()
   expect not stayed.contains("Quit?") and stayed.contains("HAND-ME-DOWN")
