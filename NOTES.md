@@ -19,38 +19,28 @@
 16. On any terminal, the sleeves never look paler than wool.
 
 ## Other rules
-- A sweater allows two bites more than its par, since a grub with no limit could eat its way to solid wool. Nibbling at a hole or at thin air costs nothing.
-- The baby's sweater can't be nibbled. The grub has to climb what it has made.
-- u works only during the flight, outside the plan and with no card showing, and isn't a move. It takes back this attempt's bites, latest first, wherever the grub is. A grub that's hanging or falling just above the hole lands on returned wool at once.
-- Once the unraveling has passed a bite's hole, u doesn't skip to an earlier bite, and a full grub's advice offers only r.
-- When u can't take a bite back, the advice says why until my next move or the flight's end. The plan has its own advice meanwhile.
-- Nothing unravels until the grub first moves or nibbles, and later sweaters unravel faster, or as fast.
-- The grub loses if the stitch that it's standing on is pulled, or if it falls past a hem. In the air it can't be caught.
-- If it's standing on the last stitch when that's pulled, it rides without being asked.
-- The ride takes 4 s at most, from Enter to the climb. The rest of the yarn is seen to unravel in order, and then the grub swings across.
-- It may ride to a sweater that has no way up. The climb has no time limit.
-- It can't leave a sweater by the sides, and ↓ does nothing on the bottom row.
-- Every leap, and the walk over a gap of one stitch, works at any steady pace up to 0.4 s a press. For that the grub hangs for 0.8 s at the top of a jump, unless there's wool to land on at once, and for 0.5 s after it steps off or drops through wool.
-- Stepping off a ledge is the first of its two moves in the air. ↓ cuts a jump short, and ↑ from the top row only hops.
-- The climb's close-up scrolls to keep the grub in sight, even in a jump at the collar or with ↓ held.
-- Nothing covers the heading. A jump that would reach it is drawn short.
-- Wool, wool that's out of reach and silk look different on any terminal, even with 16 colors or none. With 16 colors too, all wool is clearly paler than any silk, which is thin colored marks on black there.
-- With 256 colors, each silk has a background of its own hue and never a gray, whether it's knitted, unknitted or coming loose. Only its marks tell those apart there.
-- The `><` mark has a color that neither the grub nor any stitch has.
-- The sleeves aren't knitted, since each sweater has one width. They're plain shadow behind it, which 16 colors show as the background. With no colors they aren't drawn.
-- The bottom line names only keys that are of use in that part of the game, or in that plan, pause or question. In the flight it says "go" and "bite", so that it fits.
-- Any sweater can be chosen with n and b, except from an attempt's first move until it's won or lost, paused or not. r always starts over, and a pause stays paused.
-- A win at par earns ★, unless I've had a hint on that sweater, and any other win ☆. A ★ is never taken away. The bottom line warns of what a hint costs, and the win's card says so. Nothing is saved when the program ends.
-- Time stops while the terminal is too small. The game runs on while a terminal is stalled.
-- The question whether to quit takes the place of any other card, or of the request for a larger terminal, and outlasts a resize. Staying brings back what was there, so a flight that wasn't paused goes on at once.
-- The plan opens only before the first move or during the flight, when no card is showing. Opening and closing it aren't moves. The rules card goes over it, and r, n and b leave it open.
-- The cursor starts at the grub's spot, or on the top row if the grub is above that. It crosses gaps, and stays within the chart. r, n and b don't move it.
-- Space in the plan ignores a gap, and refuses, saying why, a mark that I'd have no bite left for. It can always rub out a mark that shows.
-- Chalk on a stitch that's been eaten or pulled doesn't show or count until the next attempt, or until that bite is taken back, though Backspace rubs it out too. If the marks that count outnumber my bites left, the preview ignores them all, and the advice says to rub some out, unless it's answering Space or h.
-- In the plan, `><` is the stitch under the cursor, if I could chalk it.
-- The plan's advice first answers a refused Space or an h, then asks for fewer marks, and then says what the `><` stitch would do. Failing those, if a mark counts and the way is open, it warns that I have to get to each mark before it unravels.
-- In the flight, the advice for an open way and for the loose end comes first, and with no `><` it says to cover a stitch.
-- Each sweater keeps its own chalk until I quit. Chalk never holds me, or limits what I may eat.
-- Chalk and the cursor look like nothing else on any terminal, and a chalked stitch still shows whether it's wool.
+These are the ones that neither SPEC.md nor README.md gives.
+
+### The grub
+- Nibbling at a hole or at thin air costs nothing, and the baby's sweater can't be nibbled.
+- The grub can't leave a sweater by the sides. ↓ does nothing on the bottom row and cuts a jump short, and ↑ from the top row only hops. Stepping off a ledge is the first of its two moves in the air.
+- It hangs for 0.8 s at the top of a jump, unless there's wool to land on at once, and for 0.5 s after it steps off or drops through wool. That lets a slow player make every leap, and walk over a gap of one stitch.
+- It may ride to a sweater that has no way up. The rest of the yarn is seen to unravel in order, and then the grub swings across. The climb has no time limit.
+- u isn't a move, and works wherever the grub is. A grub that's hanging or falling just above the hole lands on returned wool at once. When u can't take a bite back, the flight's advice says why until my next move or the flight's end.
+
+### The plan
+- The plan opens only when no card is showing, and the rules card goes over it. Opening and closing it aren't moves.
+- The cursor starts at the grub's spot, or on the top row if the grub is above that. It crosses gaps, and stays within the chart. r, n and b don't move it. Its stitch has the `><` only if I could chalk it.
+- Chalk on a stitch that's been eaten or pulled doesn't show until the next attempt, or until that bite is taken back, though Backspace rubs it out too. Space can always rub out a mark that shows. Chalk never holds me, or limits what I may eat.
 - Ctrl-H acts as Backspace, since some terminals send that for it.
-- Hints are given only before the first move. They go round one fixed par answer, and chalk nothing. They start from the first again whenever the plan opens, and after r or a change of sweater.
+- Hints go round one fixed way to win at par, and chalk nothing. They start from the first again whenever the plan opens, and after r or a change of sweater. The bottom line warns of what a hint costs, and the win's card says so.
+- The plan's advice says the first of these that applies: the answer to an h or a refused Space, that I have more marks than bites, what the `><` stitch would do, and the warning about the route, if a mark counts and the way is open.
+
+### The screen
+- Failing a refused u, the flight's advice says the first of these that applies: that the way is open, that I'm full, that I could ride, what the `><` stitch would do, and to cover a stitch. A full grub is offered u only while that would work, and r always.
+- The bottom line names only keys that are of use in that part of the game, or in that plan, pause or question. In the flight it says "go" and "bite", so that it fits.
+- Nothing covers the heading. A jump that would reach it is drawn short.
+- r, n and b leave a pause paused.
+- The question whether to quit takes the place of any other card, or of the request for a larger terminal, and outlasts a resize. Staying brings back what was there, so a flight that wasn't paused goes on at once.
+- The sleeves aren't knitted, since each sweater has one width. They're plain shadow behind it, which 16 colors show as the background, and with no colors they aren't drawn.
+- With 16 colors, silk is thin colored marks on black. With 256, it's never on gray, and only its marks tell whether it's knitted, unknitted or coming loose. The `><` mark has a color that neither the grub nor any stitch has, and a chalked stitch still shows whether it's wool.
