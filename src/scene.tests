@@ -67,7 +67,7 @@ test "the yarn runs from the next stitch to be pulled to the row that's being kn
   expect player.cells(20, 55, 60).is_blank()
 }
 
-test "after a climb that's quicker than the close-up, that goes on gliding to the collar" {
+test "the close-up goes on gliding after a win, if the climb was quicker than it" {
   var player = Player.on(:snow)
   player.play(par_meal(:snow), until: game => game.phase is :climbing)
   for leap in ["w", "wa", "awaa", "wdd", "w", "waa", "wdd", "waa", "w"] {
